@@ -1,0 +1,15 @@
+# Notes
+
+## Open questions
+- **Who counts as an operator?** The spec names no sign-in, so there is none. Anyone who can reach the port can append, read, commit and rewind.
+- **May a rewind move a group forward?** Here it may not. A partition that hasn't reached the chosen time stays where it is, so a mistyped year can't skip unread records.
+- **How long is history kept?** The spec gives no retention, so no record is ever removed. Appends are refused once the disk is full.
+
+## Rules that must always hold
+1. A partition never has two owners in a group. It changes hands only once its owner has released it or is out of the group.
+2. Once a group has settled, every partition has an owner, and no member has two more than another.
+3. When members come or go, no more partitions move than that balance needs.
+4. A former owner can't change my group's position.
+5. Records with the same key are read in the order that they were appended.
+6. A record or a commit that got OK is never lost, even in a crash.
+7. My group never skips a record: its position only passes records that a member was sent.
