@@ -1,0 +1,3 @@
+# partlog
+
+A TCP log server that divides partitions among the members of consumer groups.

@@ -1,0 +1,5 @@
+// Why a request was rejected. The client gets "ERR" and the case's name, and nothing has changed.
+pub type Rejection =
+  | bad       // The line isn't a command, or an argument is malformed or out of range.
+  | exists    // A topic already has that name.
+  | too_many  // One of the server's quotas is used up.

@@ -1,0 +1,17 @@
+// Helpers for the tests that run the real main on a simulated network, disk and clock.
+import server/scenarios { write_bytes }
+
+pub const arguments: List<Str> = ["--listen", "127.0.0.1:8090"]
+
+// Sends a request on the named connection, which stays open. Returns the reply without its last
+// newline, or "" if there was none.
+pub fn ask(connection: Str, request: Str) -> Text {
+  write_bytes(connection, "{request}\n", 10s).bytes().utf8_lossy().trim_suffix("\n")
+}
+
+// Like `ask`, but the server has to close the connection after its reply.
+pub fn ask_last(connection: Str, request: Str) -> Text {
+  reply = write_bytes(connection, "{request}\n", 10s)
+  expect reply.is_closed()
+  reply.bytes().utf8_lossy().trim_suffix("\n")
+}

@@ -1,0 +1,59 @@
+// Handles one connection. A write gets its reply only once it's on disk, and a read sees only
+// what's on disk.
+import error
+import net
+import server/listener
+import server/rules
+import ./protocol { Request }
+import ./rejection { Rejection }
+import ./state { database }
+
+pub const options: listener.Options = listener.Options {
+  idle_timeout: 5m,
+  request_read_timeout: 30s,
+  shutdown_timeout: 4s,
+  files_per_connection: 0,
+}
+
+pub fn handle_connection(edit connection: listener.Connection) {
+  loop {
+    connection.mark_idle()  // A shutdown doesn't wait for a connection that is between requests.
+    line = connection.read_line(protocol.max_line_size)
+
+    // The client may be speaking another protocol, so its later lines mustn't run as commands.
+    request = protocol.parse(line) else return connection.send(protocol.refusal(:bad))
+    reply = respond(request) catch e {
+      match e {
+        Rejection(reason) => protocol.refusal(reason)
+        error.Error(failure) => return connection.send(report_store_failure(failure))
+      }
+    }
+
+    connection.send(reply)
+  }
+}
+
+pub fn send_goodbye(socket: net.Conn, reason: listener.EndReason) {
+  match reason {
+    :full => _ = Net.write(socket, "ERR unavailable\n")
+    :too_long => _ = Net.write(socket, protocol.refusal(:bad))
+    :draining | :idle | :stopped(_) | :closed | :aborted => {}
+  }
+}
+
+// Logs the failure, and returns the reply, which says whether the request may have taken effect.
+fn report_store_failure(failure: error.Error) -> Text {
+  Log.line("the store failed: {failure}")
+  if failure.had_no_effect() { "ERR unavailable\n" } else { "ERR unsure\n" }
+}
+
+fn respond(request: Request) -> Text {
+  match request {
+    :create(topic, count) => {
+      database.change(rules.no_caller(), (state, _) => state.topics.create(topic, count))
+      "OK\n"
+    }
+    :topics =>
+      protocol.listing(database.state().topics.list().map(((topic, count)) => "{topic} {count}"))
+  }
+}
