@@ -1,7 +1,7 @@
 // These tests run the real main on a simulated network, disk and clock.
 import tasks
-import server/scenarios { checkpoint, power_loss, send_sigterm, start }
-import ./scenes { ask, ask_last }
+import server/scenarios { checkpoint, power_loss, send_sigterm, set_disk_fault, start }
+import ./scenes { ask, ask_last, ask_untimed }
 
 with scenarios
 
@@ -45,5 +45,48 @@ test "a shutdown doesn't wait for an idle client" {
     send_sigterm()
     expect since.exit_codes() == [0]
     expect checkpoint().at - since.at < 1000
+  })
+}
+
+// ## Records
+
+test "records are read back as they were appended, even after a power failure" {
+  with_server(() => {
+    expect ask("producer", "CREATE t 2") == "OK"
+    expect ask("producer", "APPEND t a  two  spaces, é ") == "OK 1 0"
+    expect ask("producer", "APPEND t d other") == "OK 0 0"
+    expect ask("producer", "APPEND t a") == "OK 1 1"
+
+    power_loss()
+    start([])
+    expect ask("reader", "APPEND t a last") == "OK 1 2"
+    expect ask_untimed("reader", "READ t 1 0 2")
+      == "OK 2\nRECORD 1 0 a  two  spaces, é \nRECORD 1 1 a "
+    expect ask_untimed("reader", "READ t 1 2 9") == "OK 1\nRECORD 1 2 a last"
+    expect ask("reader", "READ t 1 3 9") == "OK 0"
+    expect ask("reader", "READ t 1 4 9") == "ERR range"
+    expect ask("reader", "READ t 2 0 9") == "ERR missing"
+    expect ask("reader", "READ u 0 0 9") == "ERR missing"
+  })
+}
+
+test "a refused append closes the connection, so that no later one overtakes it" {
+  with_server(() => {
+    expect ask("admin", "CREATE t 1") == "OK"
+    expect ask_last("first", "APPEND u k 1\nAPPEND t k 2") == "ERR missing"
+    expect ask_last("second", "APPEND t k a\rb\nAPPEND t k 2") == "ERR bad"
+
+    set_disk_fault(:full)
+    expect ask_last("third", "APPEND t k 1\nAPPEND t k 2") == "ERR unavailable"
+    set_disk_fault(:ok)
+    expect ask("admin", "READ t 0 0 9") == "OK 0"
+  })
+}
+
+test "producers that append at once each get a different offset" {
+  with_server(() => {
+    expect ask("admin", "CREATE t 1") == "OK"
+    replies = simulate(only: [], () => tasks.map_index(3, i => ask("producer-{i}", "APPEND t k v")))
+    expect replies.sorted() == ["OK 0 0", "OK 0 1", "OK 0 2"]
   })
 }

@@ -1,19 +1,63 @@
 // Parses a line into a request, and lays out a reply. README.md describes the protocol.
-import ./names { Name, PartitionCount }
+import time
+import ./names { Name, Offset, Partition, PartitionCount, RecordKey, RecordLimit, Value }
 import ./rejection { Rejection }
+import ./topics { Place, Record }
 
-pub const max_line_size = 256
+pub const max_line_size = names.max_value_size + 2048
 
-pub type Request = create(topic: Name, partition_count: PartitionCount) | topics
+pub data Append { topic: Name, key: RecordKey, value: Value }
+
+pub type Request =
+  | create(topic: Name, partition_count: PartitionCount)
+  | topics
+  | append(Append)
+  | read(topic: Name, start: Place, limit: RecordLimit)
 
 // Returns none for anything but a well-formed request.
 pub fn parse(line: [u8]) -> Request? {
-  match (try line.utf8()).split(' ').list() {
+  text = try line.utf8()
+  if text.strip_prefix("APPEND ") is some(rest) { return :append(try parse_append(rest)) }
+
+  // Only an APPEND can be long, so don't split a megabyte of anything else into words.
+  if text.size > 256 { return none }
+  match text.split(' ').list() {
     ["CREATE", topic, count] =>
       :create(try Name.of(topic), try PartitionCount.of(try count.parse_digits(10)))
     ["TOPICS"] => :topics
+    ["READ", topic, partition, offset, limit] =>
+      :read(try Name.of(topic), try parse_place(partition, offset), try parse_limit(limit))
     else => none
   }
+}
+
+// The value is the rest of the line, spaces and all.
+fn parse_append(text: Str) -> Append? {
+  (topic, rest) = text.cut(' ')
+  (key, value) = (try rest).cut(' ')
+  Append {
+    topic: try Name.of(topic),
+    key: try RecordKey.of(key),
+    value: try Value.of(value else ""),
+  }
+}
+
+fn parse_place(partition: Str, offset: Str) -> Place? {
+  Place {
+    partition: try Partition.of(try partition.parse_digits(10)),
+    offset: try Offset.of(try offset.parse_digits(10)),
+  }
+}
+
+fn parse_limit(word: Str) -> RecordLimit? { RecordLimit.of(try word.parse_digits(10)) }
+
+// Lays out consecutive records, of which the first is at `start`.
+pub fn record_lines(start: Place, records: [Record]) -> List<Text> {
+  List.filled_by(records.size, i => {
+    record = records[i]
+    place = "{start.partition} {start.offset + i}"
+    "RECORD {place} {time.format(record.time)} {record.key} {record.value}"
+  })
 }
 
 // A reply of several lines begins by saying how many follow.

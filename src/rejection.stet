@@ -2,4 +2,6 @@
 pub type Rejection =
   | bad       // The line isn't a command, or an argument is malformed or out of range.
   | exists    // A topic already has that name.
+  | missing   // There's no such topic or partition.
+  | range     // The offset is out of range.
   | too_many  // One of the server's quotas is used up.

@@ -9,6 +9,18 @@ pub fn ask(connection: Str, request: Str) -> Text {
   write_bytes(connection, "{request}\n", 10s).bytes().utf8_lossy().trim_suffix("\n")
 }
 
+// Like `ask`, but leaves the times out of any records, since they depend on how long a scene takes.
+pub fn ask_untimed(connection: Str, request: Str) -> Text {
+  ask(connection, request)
+    .lines()
+    .map(line => {
+      var words = line.split(' ').list()
+      if line.starts_with("RECORD ") { _ = words.remove(3) }
+      words.join(" ")
+    })
+    .join("\n")
+}
+
 // Like `ask`, but the server has to close the connection after its reply.
 pub fn ask_last(connection: Str, request: Str) -> Text {
   reply = write_bytes(connection, "{request}\n", 10s)

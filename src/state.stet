@@ -9,7 +9,10 @@ pub type State { pub topics: Topics = Topics() }
 pub State is store.Tables
 
 pub State is saved_state.Stored {
-  fn rules(_before: State, _after: State, edit _tx: saved_state.Tx) {}
+  // This runs after every change, and nothing is saved if a rule is broken.
+  fn rules(before: State, after: State, edit tx: saved_state.Tx) {
+    tx.guard_rule("history is never rewritten", after.topics.keeps_history_of(before.topics))
+  }
 }
 
 pub const database = saved_state.Database<State>.new()

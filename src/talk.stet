@@ -4,9 +4,11 @@ import error
 import net
 import server/listener
 import server/rules
+import server/store
 import ./protocol { Request }
 import ./rejection { Rejection }
 import ./state { database }
+import ./topics { Budget }
 
 pub const options: listener.Options = listener.Options {
   idle_timeout: 5m,
@@ -24,6 +26,9 @@ pub fn handle_connection(edit connection: listener.Connection) {
     request = protocol.parse(line) else return connection.send(protocol.refusal(:bad))
     reply = respond(request) catch e {
       match e {
+        // Appends that were sent after a refused one mustn't overtake it.
+        Rejection(reason) if request is :append(_) =>
+          return connection.send(protocol.refusal(reason))
         Rejection(reason) => protocol.refusal(reason)
         error.Error(failure) => return connection.send(report_store_failure(failure))
       }
@@ -55,5 +60,16 @@ fn respond(request: Request) -> Text {
     }
     :topics =>
       protocol.listing(database.state().topics.list().map(((topic, count)) => "{topic} {count}"))
+    :append(append) => {
+      place = database.change(
+        rules.no_caller(),
+        (state, tx) => state.topics.append(append.topic, append.key, append.value, tx.now),
+      )
+      "OK {place.partition} {place.offset}\n"
+    }
+    :read(topic, start, limit) => store.read_state(database.state(), state => {
+      var budget = Budget(limit)
+      protocol.listing(protocol.record_lines(start, state.topics.read(topic, start, edit budget)))
+    })
   }
 }

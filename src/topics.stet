@@ -1,11 +1,23 @@
-// The topics. Each has a fixed number of partitions, so that a key stays in the same one.
+// The topics and their records. A topic has a fixed number of partitions, so a key stays in the
+// same one, and a partition only ever grows at its end.
+import crc
 import server/store
-import ./names { Name, PartitionCount }
+import ./names { Name, Offset, Partition, PartitionCount, RecordKey, RecordLimit, Value }
 import ./rejection { Rejection }
 
 const max_topics = 1_000
 
-pub type Topics { partition_counts: store.Table<Name, PartitionCount> = store.Table() }
+pub data Record { time: Moment, key: RecordKey, value: Value }
+pub data Place { partition: Partition, offset: Offset }
+
+// What a partition's next record needs to know about the earlier ones.
+data Tail { end: Offset, latest_time: Moment }
+
+pub type Topics {
+  partition_counts: store.Table<Name, PartitionCount> = store.Table(),
+  tails: store.Table<(Text, Int), Tail> = store.Table(),  // An empty partition has no row.
+  records: store.Table<(Text, Int, Int), Record, store.OnDisk> = store.Table(),
+}
 
 pub Topics is store.Tables
 
@@ -19,3 +31,74 @@ pub fn Topics.create(edit self, topic: Name, partition_count: PartitionCount) {
 
 // Returns each topic's name and its number of partitions, in order of name.
 pub fn Topics.list(self) -> List<(Name, PartitionCount)> { @partition_counts.all().to_list() }
+
+pub fn Topics.partition_count(self, topic: Name) -> PartitionCount {
+  @partition_counts.get(topic) else fail Rejection.missing
+}
+
+// Returns the offset that the partition's next record will get.
+pub fn Topics.end(self, topic: Name, partition: Partition) -> Offset {
+  @tails.get((topic, partition))?.end else 0
+}
+
+// Saved records depend on this. A change to it would split a key's records over two partitions.
+fn partition_of(key: RecordKey, partition_count: PartitionCount) -> Partition {
+  Int(crc.crc32(0, key)) % partition_count
+}
+
+pub fn Topics.append(edit self, topic: Name, key: RecordKey, value: Value, now: Moment) -> Place {
+  // **Order.** A record goes at the end of a partition that depends only on its key and on the
+  // topic's number of partitions.
+  claim succeeds == ((old @partition_counts).row(topic) is not none)
+  claim if succeeds {
+    @partition_counts.row(topic) is some(count)
+      and result.partition == partition_of(key, count)
+      and result.offset == (old self).end(topic, result.partition)
+      and @end(topic, result.partition) == result.offset + 1
+  }
+
+  claim if succeeds {
+    @records.row((topic, result.partition, result.offset)) is some(record)
+      and record.key == key
+      and record.value == value
+  }
+
+  partition = partition_of(key, @partition_count(topic))
+  tail = @tails.get((topic, partition)) else Tail { end: 0, latest_time: now }
+
+  // Times never go back within a partition, even if the clock does, so they can be searched.
+  time = max(now, tail.latest_time)
+  @records.insert((topic, partition, tail.end), Record { time, key, value })
+  @tails.put((topic, partition), Tail { end: tail.end + 1, latest_time: time })
+  Place { partition, offset: tail.end }
+}
+
+// How much more fits in one reply. The record that uses up the bytes is still sent, so that a large
+// one can't block its partition.
+pub type Budget { records: RecordLimit, bytes: Int = 1 << 20 }
+
+pub fn Budget.new(records: RecordLimit) -> Budget { Budget { records } }
+
+// Returns consecutive records from `start` on, as many as the budget allows.
+pub fn Topics.read(self, topic: Name, start: Place, edit budget: Budget) -> List<Record> {
+  if start.partition >= @partition_count(topic) { fail Rejection.missing }
+  if start.offset > @end(topic, start.partition) { fail Rejection.range }
+
+  var found = List<Record>()
+  rows = @records.all().under((topic, start.partition)).from((topic, start.partition, start.offset))
+  for row in rows {
+    if budget.records == 0 or budget.bytes <= 0 { break }
+    record = row.value()
+    budget.records -= 1
+    budget.bytes -= record.key.size + record.value.size
+    found.push(record)
+  }
+
+  found
+}
+
+// Whether every earlier record is still there, and every earlier topic has the same partitions.
+pub fn Topics.keeps_history_of(self, before: Topics) -> Bool {
+  @records.all_old_rows(before.records, _ => false)
+    and @partition_counts.all_old_rows(before.partition_counts, _ => false)
+}

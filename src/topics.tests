@@ -1,0 +1,85 @@
+fn topics_with(partition_count: PartitionCount) -> Topics {
+  var topics = Topics()
+  topics.create("t", partition_count)
+  topics
+}
+
+fn at(seconds: Int) -> Moment { Moment.from_seconds(seconds) }
+
+fn Topics.read_from(
+  self,
+  partition: Partition,
+  offset: Offset,
+  limit: RecordLimit,
+) -> List<Record> {
+  var budget = Budget(limit)
+  @read("t", Place { partition, offset }, edit budget)
+}
+
+// The CRC-32 of "123456789" is 0xcbf43926.
+expect partition_of("123456789", 256) == 0x26
+expect partition_of("123456789", 7) == 0xcbf43926 % 7
+
+type FewKeys = ann | bob | cy | di
+
+test "each key's records are in one partition, in the order they were appended" (
+  keys: List<FewKeys>,
+) {
+  var topics = topics_with(3)
+  for i, key in keys { _ = topics.append("t", key.name, "{i}", at(0)) }
+
+  partitions = List.filled_by(3, partition => topics.read_from(partition, 0, 10_000))
+  for key in FewKeys.all {
+    var sent = List<Value>()
+    for i, each in keys {
+      if each == key { sent.push("{i}") }
+    }
+
+    expect partitions.any(
+      records => records.filter(record => record.key == key.name).map(record => record.value)
+        == sent
+    )
+  }
+
+  expect partitions.sum(records => records.size) == keys.size
+}
+
+test "a read stops at its limit, or just after a megabyte" {
+  var topics = topics_with(1)
+  for _ in 0..5 { _ = topics.append("t", "k", "x".repeat(400_000), at(0)) }
+
+  expect topics.read_from(0, 0, 0).size == 0
+  expect topics.read_from(0, 0, 2).size == 2
+  expect topics.read_from(0, 0, 9).size == 3
+  expect topics.read_from(0, 4, 9).size == 1
+  expect topics.read_from(0, 5, 9).size == 0
+  expect topics.read_from(0, 6, 9) fails Rejection.range
+  expect topics.read_from(1, 0, 9) fails Rejection.missing
+}
+
+test "times don't go back when the clock does" {
+  var topics = topics_with(1)
+  for seconds in [10, 5, 20] { _ = topics.append("t", "k", "", at(seconds)) }
+
+  expect topics.read_from(0, 0, 9).map(record => record.time) == [at(10), at(10), at(20)]
+}
+
+test "there's a quota of topics" {
+  var topics = Topics()
+  for i in 0..max_topics { topics.create("t{i}", 1) }
+
+  expect topics.create("another", 1) fails Rejection.too_many
+}
+
+test "the store's rule allows an append, but not an edit or a new number of partitions" {
+  var before = topics_with(1)
+  _ = before.append("t", "k", "first", at(0))
+
+  var appended = copy before, edited = copy before, resized = copy before
+  _ = appended.append("t", "k", "second", at(0))
+  _ = edited.records.update(("t", 0, 0), record => { record.value = "forged" })
+  resized.partition_counts.put("t", 2)
+  expect appended.keeps_history_of(before)
+  expect not edited.keeps_history_of(before)
+  expect not resized.keeps_history_of(before)
+}
