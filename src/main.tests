@@ -90,3 +90,36 @@ test "producers that append at once each get a different offset" {
     expect replies.sorted() == ["OK 0 0", "OK 0 1", "OK 0 2"]
   })
 }
+
+test "appends that arrive together share a sync, and are answered in order" {
+  with_server(() => {
+    expect ask("producer", "CREATE t 1") == "OK"
+    set_disk_fault(:slow(1s))
+    since = checkpoint()
+    replies = ask("producer", "APPEND t k v\r\n".repeat(50) + "TOPICS")
+    expect replies == List.filled_by(50, i => "OK 0 {i}\n").join("") + "OK 1\nt 1"
+    expect checkpoint().at - since.at < 5000
+  })
+}
+
+test "appends are saved up to the first one that's refused" {
+  with_server(() => {
+    expect ask("admin", "CREATE t 1") == "OK"
+    expect ask_last("first", "APPEND t k 1\nAPPEND u k 2\nAPPEND t k 3") == "OK 0 0\nERR missing"
+    expect ask_last("second", "APPEND t k 4\nAPPEND t\nAPPEND t k 5") == "OK 0 1\nERR bad"
+    expect ask_untimed("admin", "READ t 0 0 9") == "OK 2\nRECORD 0 0 k 1\nRECORD 0 1 k 4"
+  })
+}
+
+// This runs many times, with a crash, a power loss or a failing disk at each step in turn.
+test "whatever fails, confirmed records are kept, and none is saved without those before it" {
+  with_server(() => {
+    expect ask("admin", "CREATE t 1") == "OK"
+    replies = simulate(() => ask("producer", "APPEND t k 0\nAPPEND t k 1\nTOPICS\nAPPEND t k 2"))
+
+    lines = ask_untimed("reader", "READ t 0 0 9").lines().map(line => "{line}")
+    saved = lines.size - 1
+    expect lines == ["OK {saved}"] + List.filled_by(saved, i => "RECORD 0 {i} k {i}")
+    expect saved >= replies.lines().count(reply => reply.starts_with("OK 0 "))
+  })
+}

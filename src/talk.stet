@@ -5,10 +5,12 @@ import net
 import server/listener
 import server/rules
 import server/store
-import ./protocol { Request }
+import ./protocol { Append, Request }
 import ./rejection { Rejection }
 import ./state { database }
 import ./topics { Budget }
+
+const max_appends_per_change = 1_000
 
 pub const options: listener.Options = listener.Options {
   idle_timeout: 5m,
@@ -24,7 +26,7 @@ pub fn handle_connection(edit connection: listener.Connection) {
 
     // The client may be speaking another protocol, so its later lines mustn't run as commands.
     request = protocol.parse(line) else return connection.send(protocol.refusal(:bad))
-    reply = respond(request) catch e {
+    reply = respond(edit connection, request) catch e {
       match e {
         // Appends that were sent after a refused one mustn't overtake it.
         Rejection(reason) if request is :append(_) =>
@@ -52,7 +54,7 @@ fn report_store_failure(failure: error.Error) -> Text {
   if failure.had_no_effect() { "ERR unavailable\n" } else { "ERR unsure\n" }
 }
 
-fn respond(request: Request) -> Text {
+fn respond(edit connection: listener.Connection, request: Request) -> Text {
   match request {
     :create(topic, count) => {
       database.change(rules.no_caller(), (state, _) => state.topics.create(topic, count))
@@ -60,16 +62,39 @@ fn respond(request: Request) -> Text {
     }
     :topics =>
       protocol.listing(database.state().topics.list().map(((topic, count)) => "{topic} {count}"))
-    :append(append) => {
-      place = database.change(
-        rules.no_caller(),
-        (state, tx) => state.topics.append(append.topic, append.key, append.value, tx.now),
-      )
-      "OK {place.partition} {place.offset}\n"
-    }
+    :append(first) => append_all(gather_appends(edit connection, first))
     :read(topic, start, limit) => store.read_state(database.state(), state => {
       var budget = Budget(limit)
       protocol.listing(protocol.record_lines(start, state.topics.read(topic, start, edit budget)))
     })
   }
+}
+
+// Returns `first`, and the appends that have already arrived behind it, so that they can share one
+// sync of the disk. It stops at any line that would be refused, which then gets its own reply.
+fn gather_appends(edit connection: listener.Connection, take first: Append) -> List<Append> {
+  state = database.state()
+  var appends: List<Append> = [first]
+  while appends.size < max_appends_per_change and connection.buffered().find('\n') is some(end) {
+    line = connection.buffered()[..end]
+    some(:append(next)) = protocol.parse(line.strip_suffix("\r") else line) else break
+    if not state.topics.has(next.topic) { break }
+    appends.push(next)
+    connection.skip(end + 1)
+  }
+
+  appends
+}
+
+// Saves all of the records or none, and returns a line of reply for each.
+fn append_all(appends: [Append]) -> Text {
+  database.change(rules.no_caller(), (state, tx) => {
+    var replies = ""
+    for append in appends {
+      place = state.topics.append(append.topic, append.key, append.value, tx.now)
+      replies.add("OK {place.partition} {place.offset}\n")
+    }
+
+    replies
+  })
 }

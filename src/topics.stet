@@ -32,6 +32,8 @@ pub fn Topics.create(edit self, topic: Name, partition_count: PartitionCount) {
 // Returns each topic's name and its number of partitions, in order of name.
 pub fn Topics.list(self) -> List<(Name, PartitionCount)> { @partition_counts.all().to_list() }
 
+pub fn Topics.has(self, topic: Name) -> Bool { @partition_counts.has(topic) }
+
 pub fn Topics.partition_count(self, topic: Name) -> PartitionCount {
   @partition_counts.get(topic) else fail Rejection.missing
 }
