@@ -13,6 +13,20 @@ pub spec fn is_fair(plan: [MemberId], members: [MemberId]) -> Bool {
   }
 }
 
+// Nobody both gains and loses a partition, and nobody who gains ends up with more than somebody who
+// loses.
+pub spec fn wastes_no_move(owners: [MemberId], plan: [MemberId], members: [MemberId]) -> Bool {
+  owners.size == plan.size and every gained in 0..plan.size {
+    every lost in 0..plan.size {
+      if plan[gained] != owners[gained]
+          and plan[lost] != owners[lost]
+          and members.has(owners[lost]) {
+        plan[gained] != owners[lost] and share(plan, plan[gained]) <= share(plan, owners[lost])
+      }
+    }
+  }
+}
+
 // Returns a fair plan that moves as few partitions as it can. `owners` may name members that have
 // gone. Where there's a choice, it moves the partitions that are already being handed over.
 pub fn rebalance(
@@ -23,6 +37,7 @@ pub fn rebalance(
   require members.size > 0, owners.size > 0, is_handing_over.size == owners.size
   claim result.size == owners.size
   claim is_fair(result, members)
+  claim wastes_no_move(owners, result, members)  // fewest_moves.stet shows that this is enough.
 
   var plan = copy owners, shares = count_shares(owners, members)
 
@@ -30,6 +45,12 @@ pub fn rebalance(
   for partition in 0..owners.size {
     invariant plan.size == owners.size and are_shares_of(shares, plan, members)
     invariant every done in 0..partition { members.has(plan[done]) }
+    invariant every i in 0..plan.size {
+      if members.has(owners[i]) { plan[i] == owners[i] }
+    }
+
+    invariant every later in partition..plan.size { plan[later] == owners[later] }
+    invariant gainers_are_poor(owners, plan, members)
 
     if members.has(owners[partition]) { continue }
     taker = poorest(shares, members)
@@ -40,6 +61,8 @@ pub fn rebalance(
   loop {
     invariant plan.size == owners.size and are_shares_of(shares, plan, members)
     invariant every owner in plan { members.has(owner) }
+    invariant gainers_are_poor(owners, plan, members) and losers_are_rich(owners, plan, members)
+    invariant wastes_no_move(owners, plan, members)
 
     taker = poorest(shares, members)
     partition = partition_of_richest(plan, shares, is_handing_over)
@@ -48,6 +71,24 @@ pub fn rebalance(
     plan[partition] = taker
     shares[giver] -= 1
     shares[taker] += 1
+  }
+}
+
+// Whoever has gained a partition is within one of the smallest share, so won't be asked to give.
+spec fn gainers_are_poor(owners: [MemberId], plan: [MemberId], members: [MemberId]) -> Bool {
+  owners.size == plan.size and every i in 0..plan.size {
+    if plan[i] != owners[i] {
+      every member in members { share(plan, plan[i]) <= share(plan, member) + 1 }
+    }
+  }
+}
+
+// Whoever has lost a partition is within one of the largest share, so won't be asked to take.
+spec fn losers_are_rich(owners: [MemberId], plan: [MemberId], members: [MemberId]) -> Bool {
+  owners.size == plan.size and every i in 0..plan.size {
+    if plan[i] != owners[i] and members.has(owners[i]) {
+      every member in members { share(plan, member) <= share(plan, owners[i]) + 1 }
+    }
   }
 }
 
