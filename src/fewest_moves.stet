@@ -16,14 +16,14 @@ pub proof fn no_fair_plan_moves_fewer(
   thrift_is_best(owners, balance.rebalance(owners, members, is_handing_over), other, members)
 }
 
-spec fn are_distinct(members: [MemberId]) -> Bool {
+pub spec fn are_distinct(members: [MemberId]) -> Bool {
   every j in 0..members.size {
     every i in 0..j { members[i] != members[j] }
   }
 }
 
 // The number of partitions that change hands.
-spec fn moves(owners: [MemberId], plan: [MemberId]) -> Int {
+pub spec fn moves(owners: [MemberId], plan: [MemberId]) -> Int {
   range_list(0, plan.size).count(i => plan.get(i) != owners.get(i))
 }
 
@@ -38,7 +38,7 @@ spec fn losses(owners: [MemberId], plan: [MemberId], member: MemberId) -> Int {
 }
 
 // Each move is one member's gain, so the two plans are compared member by member.
-proof fn thrift_is_best(
+pub proof fn thrift_is_best(
   owners: [MemberId],
   plan: [MemberId],
   other: [MemberId],

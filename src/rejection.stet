@@ -4,4 +4,5 @@ pub type Rejection =
   | exists    // A topic already has that name.
   | missing   // There's no such topic or partition.
   | range     // The offset is out of range.
+  | stale     // The member doesn't own that partition in that epoch.
   | too_many  // One of the server's quotas is used up.

@@ -1,0 +1,170 @@
+// One group's members, and who owns each partition. A roster always has a member, and each
+// partition has exactly one owner.
+import ./balance { MemberId, is_fair, share, wastes_no_move }
+import ./fewest_moves { moves }
+import ./names { Name, Partition, PartitionCount }
+import ./rejection { Rejection }
+
+const max_members = 1_000
+
+// Counts how often a partition has been assigned. A commit names the epoch that it was read in, so
+// that it's refused if the partition has been assigned again since, even to the same member.
+pub type Epoch = Size
+
+// What a member says that it owns.
+pub data Lease { member: MemberId, partition: Partition, epoch: Epoch }
+
+// The owner has been asked to release the partition by the deadline. Until then it's still theirs.
+// The request is never taken back, so if plans change, `to` may be the owner itself.
+pub data Handover { to: MemberId, deadline: MonotonicTime }
+
+pub data Slot { owner: MemberId, epoch: Epoch, handover: Handover? = none }
+
+fn Slot.next_owner(self) -> MemberId { @handover?.to else @owner }
+
+pub type Roster { pub readonly members: Map<MemberId, Name>, pub readonly slots: List<Slot> }
+  claim 1 <= @slots.size <= names.max_partitions
+  claim every slot in @slots { @members.has(slot.owner) }
+  claim is_fair(next_owners(@slots), @members.keys())
+
+spec fn owners(slots: [Slot]) -> [MemberId] { slots.map(slot => slot.owner) }
+spec fn next_owners(slots: [Slot]) -> [MemberId] { slots.map(slot => slot.next_owner()) }
+
+pub fn Roster.new(founder: MemberId, name: Name, partition_count: PartitionCount) -> Roster {
+  claim result.slots.size == partition_count
+
+  Roster {
+    members: Map.of_pairs([(founder, name)]),
+    slots: List.filled(partition_count, Slot { owner: founder, epoch: 1 }),
+  }
+}
+
+pub fn Roster.is_settled(self) -> Bool {
+  // **Balance.** In a settled group, no member owns two partitions more than another.
+  claim if result { is_fair(owners(@slots), @members.keys()) }
+  claim result == every slot in @slots { slot.handover is none }
+
+  @slots.all(slot => slot.handover is none)
+}
+
+pub fn Roster.honors(self, lease: Lease) -> Bool {
+  @slots.get(lease.partition) is some(slot)
+    and slot.owner == lease.member
+    and slot.epoch == lease.epoch
+}
+
+// **One owner.** Two members never both have a good lease on a partition.
+pub proof fn one_owner(roster: Roster, a: Lease, b: Lease) {
+  require a.partition == b.partition, a.member != b.member
+  claim not (roster.honors(a) and roster.honors(b))
+}
+
+// Any owner that has to give up a partition is asked to do so by `deadline`.
+pub fn Roster.join(edit self, member: MemberId, name: Name, deadline: MonotonicTime) {
+  claim succeeds == (old @members.size < max_members)
+  claim if succeeds {
+    @members.has(member)
+      and wastes_no_move(owners(old @slots), next_owners(@slots), @members.keys())
+  }
+
+  claim takes_nothing_from(@members, old @slots, @slots)
+
+  if @members.size >= max_members { fail Rejection.too_many }
+  @members[member] = name
+  @slots = replan(@slots, @members, deadline)
+}
+
+// Removes members, whose partitions go straight to the others. Returns none if nobody is left.
+pub fn Roster.without(self, gone: Set<MemberId>, deadline: MonotonicTime) -> Roster? {
+  claim (result is none) == every member, _ in @members { gone.has(member) }
+  claim if result is some(after) {
+    every id: MemberId {
+      after.members.has(id) == (@members.has(id) and not gone.has(id))
+    }
+  }
+
+  claim if result is some(after) {
+    takes_nothing_from(after.members, @slots, after.slots)
+      and wastes_no_move(owners(@slots), next_owners(after.slots), after.members.keys())
+  }
+
+  var members = copy @members
+  members.retain((member, _) => not gone.has(member))
+  if members.is_empty() { return none }
+  slots = replan(@slots, members, deadline)
+  Roster { members, slots }
+}
+
+// **Fewest moves.** `join` and `without` waste no move, so no fair plan moves fewer partitions.
+pub proof fn plan_is_shortest(before: Roster, after: Roster, other: [MemberId]) {
+  require wastes_no_move(owners(before.slots), next_owners(after.slots), after.members.keys())
+  require other.size == before.slots.size, is_fair(other, after.members.keys())
+  claim moves(owners(before.slots), next_owners(after.slots)) <= moves(owners(before.slots), other)
+
+  fewest_moves.thrift_is_best(
+    owners(before.slots),
+    next_owners(after.slots),
+    other,
+    after.members.keys(),
+  )
+}
+
+// Every one of these members still has each lease that it had, and every other lease has ended.
+spec fn takes_nothing_from(members: Map<MemberId, Name>, before: [Slot], after: [Slot]) -> Bool {
+  before.size == after.size and every i in 0..before.size {
+    if members.has(before[i].owner) {
+      after[i].owner == before[i].owner and after[i].epoch == before[i].epoch
+    } else {
+      after[i].epoch > before[i].epoch
+    }
+  }
+}
+
+// Plans from who owns what now, and not from the last plan, so that a member that comes and goes
+// before anything was released moves nothing.
+fn replan(slots: [Slot], members: Map<MemberId, Name>, deadline: MonotonicTime) -> List<Slot> {
+  require slots.size > 0, members.size > 0
+  claim takes_nothing_from(members, slots, result)
+  claim every slot in result { members.has(slot.owner) }
+  claim is_fair(next_owners(result), members.keys())
+  claim wastes_no_move(owners(slots), next_owners(result), members.keys())
+
+  plan = balance.rebalance(
+    slots.map(slot => slot.owner),
+    members.keys(),
+    slots.map(slot => slot.handover is not none),
+  )
+  planned = List.filled_by(slots.size, i => {
+    slots[i].bound_for(plan[i], members.has(slots[i].owner), deadline)
+  })
+
+  prove next_owners(planned) == plan
+  planned
+}
+
+fn Slot.bound_for(self, to: MemberId, is_owner_present: Bool, deadline: MonotonicTime) -> Slot {
+  if not is_owner_present { return Slot { owner: to, epoch: @epoch + 1 } }
+  if to == @owner and @handover is none { return self }
+
+  // An earlier deadline stands, or a stream of joins could put it off forever.
+  Slot { ..self, handover: Handover { to, deadline: @handover?.deadline else deadline } }
+}
+
+// Ends the lease, and assigns the partition as planned. If nobody asked for it, it goes back to the
+// same member.
+pub fn Roster.release(edit self, lease: Lease) {
+  claim succeeds == (old self).honors(lease)
+  claim not @honors(lease)
+  claim identical(@members, old @members) and next_owners(@slots) == next_owners(old @slots)
+  claim every i in 0..@slots.size {
+    if succeeds and i == lease.partition {
+      @slots[i].handover is none and @slots[i].epoch > (old @slots)[i].epoch
+    } else {
+      @slots[i] == (old @slots)[i]
+    }
+  }
+
+  if not @honors(lease) { fail Rejection.stale }
+  slot = @slots[lease.partition]
+  @slots[lease.partition] = Slot { owner: slot.next_owner(), epoch: slot.epoch + 1 }
+}
