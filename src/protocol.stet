@@ -1,5 +1,6 @@
 // Parses a line into a request, and lays out a reply. README.md describes the protocol.
 import time
+import ./consumer { Event }
 import ./names { Name, Offset, Partition, PartitionCount, RecordKey, RecordLimit, Value }
 import ./rejection { Rejection }
 import ./topics { Place, Record }
@@ -50,6 +51,19 @@ fn parse_place(partition: Str, offset: Str) -> Place? {
 }
 
 fn parse_limit(word: Str) -> RecordLimit? { RecordLimit.of(try word.parse_digits(10)) }
+
+pub fn event_lines(events: [Event]) -> List<Text> {
+  var lines = List<Text>()
+  for event in events {
+    match event {
+      :assign(start, epoch) => lines.push("ASSIGN {start.partition} {epoch} {start.offset}")
+      :revoke(partition, epoch) => lines.push("REVOKE {partition} {epoch}")
+      :records(start, records) => lines.append(record_lines(start, records))
+    }
+  }
+
+  lines
+}
 
 // Lays out consecutive records, of which the first is at `start`.
 pub fn record_lines(start: Place, records: [Record]) -> List<Text> {

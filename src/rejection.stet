@@ -2,7 +2,8 @@
 pub type Rejection =
   | bad       // The line isn't a command, or an argument is malformed or out of range.
   | exists    // A topic already has that name.
-  | missing   // There's no such topic or partition.
+  | missing   // There's no such topic, partition or group.
   | range     // The offset is out of range.
   | stale     // The member doesn't own that partition in that epoch.
+  | evicted   // The member is no longer in its group.
   | too_many  // One of the server's quotas is used up.

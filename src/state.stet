@@ -2,9 +2,10 @@
 // it in one step.
 import server/saved_state
 import server/store
+import ./groups { Groups }
 import ./topics { Topics }
 
-pub type State { pub topics: Topics = Topics() }
+pub type State { pub topics: Topics = Topics(), pub groups: Groups = Groups() }
 
 pub State is store.Tables
 

@@ -81,6 +81,8 @@ pub type Budget { records: RecordLimit, bytes: Int = 1 << 20 }
 
 pub fn Budget.new(records: RecordLimit) -> Budget { Budget { records } }
 
+pub fn Budget.is_spent(self) -> Bool { @records == 0 or @bytes <= 0 }
+
 // Returns consecutive records from `start` on, as many as the budget allows.
 pub fn Topics.read(self, topic: Name, start: Place, edit budget: Budget) -> List<Record> {
   if start.partition >= @partition_count(topic) { fail Rejection.missing }
@@ -89,7 +91,7 @@ pub fn Topics.read(self, topic: Name, start: Place, edit budget: Budget) -> List
   var found = List<Record>()
   rows = @records.all().under((topic, start.partition)).from((topic, start.partition, start.offset))
   for row in rows {
-    if budget.records == 0 or budget.bytes <= 0 { break }
+    if budget.is_spent() { break }
     record = row.value()
     budget.records -= 1
     budget.bytes -= record.key.size + record.value.size

@@ -1,0 +1,58 @@
+// Every group's positions and members. Positions are saved. Members aren't, since a restart closes
+// their connections.
+import server/store
+import ./balance { MemberId }
+import ./names { Name, Offset, Partition, PartitionCount }
+import ./rejection { Rejection }
+import ./roster { Roster }
+
+const max_groups_per_topic = 1_000
+
+// The topic's name, and then the group's.
+pub type GroupId = (Name, Name)
+
+// For each partition, the offset of the first record that the group hasn't finished with.
+data Positions { offsets: List<Offset> }
+
+pub type Groups {
+  positions: store.Table<GroupId, Positions> = store.Table(),
+  // If it has members.
+  rosters: store.Table<GroupId, Frozen<Roster>, store.Unsaved> = store.Table(),
+}
+
+pub Groups is store.Tables
+
+pub fn Groups.new() -> Groups { Groups {} }
+
+pub fn Groups.roster(self, id: GroupId) -> Frozen<Roster>? { @rosters.get(id) }
+
+pub fn Groups.offsets(self, id: GroupId) -> List<Offset> {
+  @positions.get(id)?.offsets else fail Rejection.missing
+}
+
+// A group is created when it's first joined, and starts from the oldest records.
+pub fn Groups.join(
+  edit self,
+  id: GroupId,
+  partition_count: PartitionCount,
+  member: MemberId,
+  name: Name,
+  deadline: MonotonicTime,
+) {
+  if not @positions.has(id) {
+    if @positions.count_under(id.0) >= max_groups_per_topic { fail Rejection.too_many }
+    @positions.insert(id, Positions { offsets: List<Offset>.filled(partition_count, 0) })
+  }
+
+  var roster = @rosters.get(id)
+    else return @rosters.insert(id, Frozen.of(Roster(member, name, partition_count)))
+  roster.edit_value(it => it.join(member, name, deadline))
+  @rosters.put(id, roster)
+}
+
+// It's fine if some of them have been removed already.
+pub fn Groups.remove_members(edit self, id: GroupId, gone: Set<MemberId>, deadline: MonotonicTime) {
+  roster = @rosters.get(id) else return
+  remaining = roster.without(gone, deadline) else return @rosters.remove(id)
+  @rosters.put(id, Frozen.of(remaining))
+}
