@@ -1,4 +1,4 @@
-// partlog --listen HOST:PORT [--data DIR]
+// partlog --listen HOST:PORT [--data DIR] [--session-timeout 15s]
 //
 // A partitioned log with consumer groups. README.md describes its protocol.
 import cli
@@ -8,22 +8,28 @@ import tasks
 import server/listener
 import server/saved_state
 import server/saved_state_disk
+import ./coordinator { Door, Doorman, Timeouts }
 import ./state { database }
 import ./talk
 
 data Options is cli.Cli {
-  listen: net.Address,  // where clients connect
-  data: cli.File?,      // the folder that holds the log (data by default)
+  listen: net.Address,                    // where clients connect
+  data: cli.File?,                        // the folder that holds the log (data by default)
+  session_timeout: SessionTimeout = 15s,  // how long a member may be silent, from 100ms to 1h
 }
 
+type SessionTimeout = Duration where 100ms <= it <= 1h
+
 fn run_listener(options: Options) {
+  timeouts = Timeouts { session: options.session_timeout }
   has_listened = listener.serve(
     options.listen.host,
     options.listen.port,
     talk.options,
     port => Console.line("listening on {options.listen.line_with_port(port)}"),
-    connection => talk.handle_connection(edit connection),
+    connection => talk.handle_connection(edit connection, timeouts),
     talk.send_goodbye,
+    background: () => coordinator.remove_departed(timeouts),
   )
   if not has_listened { tasks.quit(1) }
 }
@@ -34,7 +40,7 @@ fn main() {
   system.private_file_modes()  // so that this machine's other users can't read the records
   options = cli.read<Options>("partlog")
   data: Path = options.data?.path() else "data"
-  with saved_state.Store = saved_state_disk.open_in(database, data) {
+  with saved_state.Store = saved_state_disk.open_in(database, data), Door = Doorman() {
     database.upkeep().run(() => run_listener(options))
   }
 }

@@ -1,6 +1,6 @@
 // These tests run the real main on a simulated network, disk and clock.
 import tasks
-import server/scenarios { checkpoint, power_loss, send_sigterm, set_disk_fault, start }
+import server/scenarios { checkpoint, close, power_loss, send_sigterm, set_disk_fault, start, wait }
 import ./scenes { ask, ask_last, ask_untimed }
 
 with scenarios
@@ -121,5 +121,107 @@ test "whatever fails, confirmed records are kept, and none is saved without thos
     saved = lines.size - 1
     expect lines == ["OK {saved}"] + List.filled_by(saved, i => "RECORD 0 {i} k {i}")
     expect saved >= replies.lines().count(reply => reply.starts_with("OK 0 "))
+  })
+}
+
+// ## Members
+
+// Starts a server whose topic t has two partitions. The first has two records, and the second one.
+fn with_records(scene: fn()) {
+  with_server(() => {
+    expect ask("producer", "CREATE t 2\nAPPEND t d 1\nAPPEND t d 2\nAPPEND t a 3")
+      == "OK\nOK 0 0\nOK 0 1\nOK 1 0"
+    scene()
+  })
+}
+
+// Joins the group g, on a connection that's named after the member.
+fn join(name: Str) { expect ask(name, "JOIN t g {name}").starts_with("OK ") }
+
+fn notices(name: Str) -> Text { ask(name, "POLL 0 0") }
+
+test "each group reads the whole history at its own pace" {
+  with_records(() => {
+    expect ask("fast", "JOIN t billing ann") == "OK 1 15000"
+    expect ask("slow", "JOIN t audit bob") == "OK 2 15000"
+    expect ask_untimed("fast", "POLL 9 0")
+      == "OK 5\nASSIGN 0 1 0\nASSIGN 1 1 0\nRECORD 0 0 d 1\nRECORD 0 1 d 2\nRECORD 1 0 a 3"
+    expect ask("fast", "POLL 9 0") == "OK 0"
+    expect ask_untimed("slow", "POLL 1 0") == "OK 3\nASSIGN 0 1 0\nASSIGN 1 1 0\nRECORD 0 0 d 1"
+  })
+}
+
+test "a connection joins once, and polls only after that" {
+  with_records(() => {
+    expect ask("ann", "POLL 1 0") == "ERR not_joined"
+    expect ask("ann", "JOIN u g ann") == "ERR missing"
+    join("ann")
+    expect ask("ann", "JOIN t other ann") == "ERR joined"
+    expect ask_last("ann", "POLL 1 10001") == "ERR bad"
+  })
+}
+
+// Starts a long poll, and does something else a second later. Returns the poll's reply, which has
+// to come promptly.
+fn poll_during(name: Str, action: concurrent fn()) -> Text {
+  since = checkpoint()
+  (reply, _) = tasks.all(
+    () => ask_untimed(name, "POLL 9 9000"),
+    () => {
+      wait(1s)
+      action()
+    },
+  )
+  expect checkpoint().at - since.at < 2000
+  reply
+}
+
+test "a poll waits for a record or a notice, or until its time is up" {
+  with_records(() => {
+    join("ann")
+    expect ask("ann", "POLL 9 9000").starts_with("OK 5")
+
+    since = checkpoint()
+    expect ask("ann", "POLL 9 9000") == "OK 0"
+    expect 9000 <= checkpoint().at - since.at < 9500
+
+    expect poll_during("ann", () => { _ = ask("producer", "APPEND t a 4") })
+      == "OK 1\nRECORD 1 1 a 4"
+    expect poll_during("ann", () => join("bob")) == "OK 1\nREVOKE 1 1"
+    expect ask("ann", "POLL 9 9000\nTOPICS") == "OK 0\nOK 1\nt 2"
+  })
+}
+
+test "when a member's connection closes, its partitions go to the others, even with a full disk" {
+  with_records(() => {
+    join("ann")
+    join("bob")
+    set_disk_fault(each(:ok, :full))
+    expect poll_during("bob", () => close("ann"))
+      == "OK 5\nASSIGN 0 2 0\nASSIGN 1 2 0\nRECORD 0 0 d 1\nRECORD 0 1 d 2\nRECORD 1 0 a 3"
+  })
+}
+
+test "a member that goes silent is dropped after the session timeout, and one that polls isn't" {
+  with_records(() => {
+    join("ann")
+    join("bob")
+    expect ask("bob", "POLL 0 7000") == "OK 0"
+    expect ask("bob", "POLL 0 7000") == "OK 0"
+    expect ask("bob", "POLL 0 2000") == "OK 2\nASSIGN 0 2 0\nASSIGN 1 2 0"
+    expect ask_last("ann", "POLL 0 0") == ""
+
+    // The time that a poll waits doesn't count as silence.
+    expect ask("bob", "POLL 0 9000") == "OK 0"
+    wait(14s)
+    expect notices("bob") == "OK 0"
+  })
+}
+
+test "a shutdown doesn't wait for a poll" {
+  with_records(() => {
+    join("ann")
+    _ = ask("ann", "POLL 9 0")
+    expect poll_during("ann", send_sigterm) == ""
   })
 }

@@ -1,11 +1,16 @@
 // Parses a line into a request, and lays out a reply. README.md describes the protocol.
 import time
 import ./consumer { Event }
+import ./groups { GroupId }
 import ./names { Name, Offset, Partition, PartitionCount, RecordKey, RecordLimit, Value }
 import ./rejection { Rejection }
 import ./topics { Place, Record }
 
 pub const max_line_size = names.max_value_size + 2048
+const max_wait_ms = 10_000
+
+// The most memory that it takes to read one reply's records and lay them out.
+pub const reply_memory = 8 << 20
 
 pub data Append { topic: Name, key: RecordKey, value: Value }
 
@@ -14,6 +19,8 @@ pub type Request =
   | topics
   | append(Append)
   | read(topic: Name, start: Place, limit: RecordLimit)
+  | join(group: GroupId, name: Name)
+  | poll(limit: RecordLimit, wait: Duration)
 
 // Returns none for anything but a well-formed request.
 pub fn parse(line: [u8]) -> Request? {
@@ -28,6 +35,8 @@ pub fn parse(line: [u8]) -> Request? {
     ["TOPICS"] => :topics
     ["READ", topic, partition, offset, limit] =>
       :read(try Name.of(topic), try parse_place(partition, offset), try parse_limit(limit))
+    ["JOIN", topic, group, name] => :join(try parse_group(topic, group), try Name.of(name))
+    ["POLL", limit, wait] => :poll(try parse_limit(limit), try parse_wait(wait))
     else => none
   }
 }
@@ -51,6 +60,13 @@ fn parse_place(partition: Str, offset: Str) -> Place? {
 }
 
 fn parse_limit(word: Str) -> RecordLimit? { RecordLimit.of(try word.parse_digits(10)) }
+
+fn parse_group(topic: Str, group: Str) -> GroupId? { (try Name.of(topic), try Name.of(group)) }
+
+fn parse_wait(word: Str) -> Duration? {
+  ms = try word.parse_digits(10)
+  if ms <= max_wait_ms { Duration.from_ms(ms) } else { none }
+}
 
 pub fn event_lines(events: [Event]) -> List<Text> {
   var lines = List<Text>()

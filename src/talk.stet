@@ -5,6 +5,10 @@ import net
 import server/listener
 import server/rules
 import server/store
+import ./coordinator { Timeouts }
+import ./groups { GroupId }
+import ./member { Member }
+import ./names { Name }
 import ./protocol { Append, Request }
 import ./rejection { Rejection }
 import ./state { database }
@@ -19,25 +23,34 @@ pub const options: listener.Options = listener.Options {
   files_per_connection: 0,
 }
 
-pub fn handle_connection(edit connection: listener.Connection) {
+type Session { timeouts: Timeouts, member: Member? = none }
+
+pub fn handle_connection(edit connection: listener.Connection, timeouts: Timeouts) {
+  var session = Session { timeouts }
   loop {
     connection.mark_idle()  // A shutdown doesn't wait for a connection that is between requests.
     line = connection.read_line(protocol.max_line_size)
 
     // The client may be speaking another protocol, so its later lines mustn't run as commands.
     request = protocol.parse(line) else return connection.send(protocol.refusal(:bad))
-    reply = respond(edit connection, request) catch e {
+    reply = session.respond(edit connection, request) catch e {
       match e {
-        // Appends that were sent after a refused one mustn't overtake it.
-        Rejection(reason) if request is :append(_) =>
+        Rejection(reason) if is_final(request, reason) =>
           return connection.send(protocol.refusal(reason))
         Rejection(reason) => protocol.refusal(reason)
         error.Error(failure) => return connection.send(report_store_failure(failure))
+        listener.EndReason(reason) => fail reason
       }
     }
 
     connection.send(reply)
   }
+}
+
+// Whether a refusal closes the connection. After an append it does, so that the appends that were
+// sent behind it can't overtake it.
+fn is_final(request: Request, reason: Rejection) -> Bool {
+  request is :append(_) or reason is :evicted
 }
 
 pub fn send_goodbye(socket: net.Conn, reason: listener.EndReason) {
@@ -54,7 +67,7 @@ fn report_store_failure(failure: error.Error) -> Text {
   if failure.had_no_effect() { "ERR unavailable\n" } else { "ERR unsure\n" }
 }
 
-fn respond(edit connection: listener.Connection, request: Request) -> Text {
+fn Session.respond(edit self, edit connection: listener.Connection, request: Request) -> Text {
   match request {
     :create(topic, count) => {
       database.change(rules.no_caller(), (state, _) => state.topics.create(topic, count))
@@ -63,11 +76,37 @@ fn respond(edit connection: listener.Connection, request: Request) -> Text {
     :topics =>
       protocol.listing(database.state().topics.list().map(((topic, count)) => "{topic} {count}"))
     :append(first) => append_all(gather_appends(edit connection, first))
-    :read(topic, start, limit) => store.read_state(database.state(), state => {
-      var budget = Budget(limit)
-      protocol.listing(protocol.record_lines(start, state.topics.read(topic, start, edit budget)))
-    })
+    :read(topic, start, limit) => {
+      connection.reserve_memory(protocol.reply_memory)
+      store.read_state(database.state(), state => {
+        var budget = Budget(limit)
+        protocol.listing(protocol.record_lines(start, state.topics.read(topic, start, edit budget)))
+      })
+    }
+    :join(group, name) => @join(edit connection, group, name)
+    :poll(limit, wait) =>
+      protocol.listing(protocol.event_lines(@joined().poll(edit connection, limit, wait)))
   }
+}
+
+fn Session.join(
+  edit self,
+  edit connection: listener.Connection,
+  group: GroupId,
+  name: Name,
+) -> Text {
+  if @member is not none { fail Rejection.joined }
+  @member = member.join(group, name, @timeouts)
+
+  // A member that stops talking, or stops reading, has vanished.
+  connection.idle_timeout = @timeouts.session
+  connection.write_timeout = @timeouts.session
+  "OK {@joined().id()} {@timeouts.session.ms()}\n"
+}
+
+fn Session.joined(edit self) -> edit Member fails Rejection {
+  edit joined = @member else fail Rejection.not_joined
+  joined
 }
 
 // Returns `first`, and the appends that have already arrived behind it, so that they can share one

@@ -1,0 +1,55 @@
+// A connection's membership of a group, which lasts until the connection ends.
+import server/listener
+import server/rules
+import server/store
+import ./consumer { Consumer, Event }
+import ./coordinator { Seat, Timeouts }
+import ./groups { GroupId }
+import ./names { Name, RecordLimit }
+import ./protocol
+import ./state { database }
+
+pub unique type Member { seat: Seat, consumer: Consumer }
+
+pub fn join(group: GroupId, name: Name, timeouts: Timeouts) -> Member {
+  // The seat comes first, since a change that fails or is interrupted may still have been made.
+  seat = Seat(group)
+  id = seat.member
+  database.change(rules.no_caller(), (state, _) => {
+    partition_count = state.topics.partition_count(group.0)
+    state.groups.join(group, partition_count, id, name, timeouts.release_deadline())
+  })
+
+  Member { seat, consumer: Consumer(group, id) }
+}
+
+pub fn Member.id(self) -> Int { Int(@seat.member) }
+
+// Returns once there's news, `wait` has passed or the client sends another request.
+pub fn Member.poll(
+  edit self,
+  edit connection: listener.Connection,
+  limit: RecordLimit,
+  wait: Duration,
+) -> List<Event> {
+  deadline = Clock.monotonic() + wait
+  loop {
+    connection.reserve_memory(protocol.reply_memory)
+    (consumer, events) = store.read_state(database.state(), state => {
+      var after = copy @consumer
+      found = after.poll(state, limit)
+      (after, found)
+    })
+
+    @consumer = consumer
+    time_left = deadline - Clock.monotonic()
+    if not events.is_empty() or time_left <= 0s { return events }
+
+    news = database.watch(state => @consumer.has_news(state, limit))
+    connection.mark_idle()  // A shutdown doesn't wait for a poll.
+    if connection.wait_for_input_or(news.key, time_left, () => news.is_due())
+        is not :condition_met {
+      return []
+    }
+  }
+}
