@@ -4,7 +4,7 @@ import ./balance { MemberId }
 import ./groups { GroupId }
 import ./names { Offset, Partition, RecordLimit }
 import ./rejection { Rejection }
-import ./roster { Epoch }
+import ./roster { Epoch, Lease }
 import ./state { State }
 import ./topics { Budget, Place, Record }
 
@@ -12,6 +12,9 @@ pub type Event =
   | assign(start: Place, epoch: Epoch)
   | revoke(partition: Partition, epoch: Epoch)
   | records(start: Place, records: List<Record>)
+
+// A member's report that it has finished with a partition's records before `place`.
+pub data Commit { place: Place, epoch: Epoch, releases: Bool }
 
 data Cursor { epoch: Epoch, next: Offset, is_revoked: Bool = false }
 
@@ -78,4 +81,14 @@ pub fn Consumer.has_news(self, state: State, limit: RecordLimit) -> Bool {
   var trial = copy self
   events = trial.poll(state, min(limit, 1)) catch _ { return true }
   not events.is_empty()
+}
+
+pub fn Consumer.commit(self, edit state: State, commit: Commit) {
+  Place { partition, offset } = commit.place
+  cursor = @cursors.get(partition) else fail Rejection.stale
+  if cursor.epoch != commit.epoch { fail Rejection.stale }
+
+  lease = Lease { member: @member, partition, epoch: commit.epoch }
+  state.groups.commit(@group, lease, offset, sent_up_to: cursor.next)
+  if commit.releases { state.groups.release(@group, lease) }
 }

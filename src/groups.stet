@@ -4,7 +4,7 @@ import server/store
 import ./balance { MemberId }
 import ./names { Name, Offset, Partition, PartitionCount }
 import ./rejection { Rejection }
-import ./roster { Roster }
+import ./roster { Lease, Roster }
 
 const max_groups_per_topic = 1_000
 
@@ -55,4 +55,52 @@ pub fn Groups.remove_members(edit self, id: GroupId, gone: Set<MemberId>, deadli
   roster = @rosters.get(id) else return
   remaining = roster.without(gone, deadline) else return @rosters.remove(id)
   @rosters.put(id, Frozen.of(remaining))
+}
+
+// Whether the lease is that of the partition's current owner.
+spec fn Groups.honors(self, id: GroupId, lease: Lease) -> Bool {
+  @rosters.row(id) is some(roster) and roster.honors(lease)
+}
+
+spec fn Groups.position(self, id: GroupId, partition: Int) -> Int? {
+  (try @positions.row(id)).offsets.get(partition)
+}
+
+// Saves the group's position in one partition. `sent_up_to` is the offset after the last record
+// that the member was sent.
+pub fn Groups.commit(edit self, id: GroupId, lease: Lease, offset: Offset, sent_up_to: Offset) {
+  // **Commits.** Only the current owner can commit, and it always can, between the group's position
+  // and what it was sent.
+  claim succeeds
+    == ((old self).honors(id, lease)
+      and (old self).position(id, lease.partition) is some(position)
+      and position <= offset <= sent_up_to)
+
+  // That's the only position that changes, and a refused commit changes none.
+  claim every group: GroupId {
+    every partition: Partition {
+      if succeeds and group == id and partition == lease.partition {
+        @position(group, partition) == offset
+      } else {
+        @position(group, partition) == (old self).position(group, partition)
+      }
+    }
+  }
+
+  roster = @rosters.get(id) else fail Rejection.stale
+  if not roster.honors(lease) { fail Rejection.stale }
+
+  var offsets = @offsets(id)
+  if not (offsets[lease.partition] <= offset <= sent_up_to) { fail Rejection.range }
+  offsets[lease.partition] = offset
+  @positions.put(id, Positions { offsets })
+}
+
+pub fn Groups.release(edit self, id: GroupId, lease: Lease) {
+  claim succeeds == (old self).honors(id, lease)
+  claim not @honors(id, lease)
+
+  var roster = @rosters.get(id) else fail Rejection.stale
+  roster.edit_value(it => it.release(lease))
+  @rosters.put(id, roster)
 }

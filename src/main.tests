@@ -225,3 +225,61 @@ test "a shutdown doesn't wait for a poll" {
     expect poll_during("ann", send_sigterm) == ""
   })
 }
+
+// ## Commits
+
+test "a partition is reassigned once its owner releases it, from where the owner got to" {
+  with_records(() => {
+    join("ann")
+    expect ask("ann", "POLL 9 0").starts_with("OK 5")
+    join("bob")
+    expect ask("producer", "APPEND t a 4") == "OK 1 1"
+    expect ask("bob", "POLL 9 0") == "OK 0"
+    expect ask("bob", "COMMIT 1 1 0\nRELEASE 1 2 0") == "ERR stale\nERR stale"
+
+    expect ask("ann", "POLL 9 0") == "OK 1\nREVOKE 1 1"
+    expect ask("ann", "COMMIT 1 1 0") == "OK"
+    expect poll_during("bob", () => { expect ask("ann", "RELEASE 1 1 1") == "OK" })
+      == "OK 2\nASSIGN 1 2 1\nRECORD 1 1 a 4"
+
+    // Ann is now a former owner, whichever epoch she names. She still has the other partition.
+    expect ask("ann", "COMMIT 1 1 1\nCOMMIT 1 2 1\nRELEASE 1 1 1")
+      == "ERR stale\nERR stale\nERR stale"
+    expect ask("ann", "COMMIT 0 1 2") == "OK"
+  })
+}
+
+test "a commit can't go back, or pass a record that the member wasn't sent" {
+  with_records(() => {
+    expect ask("ann", "COMMIT 0 1 0") == "ERR not_joined"
+    join("ann")
+    _ = ask("ann", "POLL 1 0")
+    expect ask("ann", "COMMIT 0 1 2\nRELEASE 0 1 2") == "ERR range\nERR range"
+    expect ask("ann", "COMMIT 0 1 1\nCOMMIT 0 1 1\nCOMMIT 0 1 0") == "OK\nOK\nERR range"
+    expect ask("ann", "COMMIT 2 1 0") == "ERR stale"
+  })
+}
+
+test "a partition that's released unasked comes back, to be read again from the commit" {
+  with_records(() => {
+    join("ann")
+    _ = ask("ann", "POLL 9 0")
+    expect ask_untimed("ann", "RELEASE 0 1 1\nPOLL 9 0") == "OK\nOK 2\nASSIGN 0 2 1\nRECORD 0 1 d 2"
+  })
+}
+
+test "whatever fails, a confirmed commit is kept, and a restart leaves no members behind" {
+  with_records(() => {
+    join("ann")
+    _ = ask("ann", "POLL 9 0")
+    reply = simulate(() => ask("ann", "COMMIT 0 1 2"))
+
+    power_loss()
+    start([])
+    join("bob")
+    heard = notices("bob")
+    was_saved = heard == "OK 2\nASSIGN 0 1 2\nASSIGN 1 1 0"
+    was_dropped = heard == "OK 2\nASSIGN 0 1 0\nASSIGN 1 1 0"
+    expect was_saved or (was_dropped and reply != "OK")
+  })
+}

@@ -2,7 +2,7 @@
 import server/listener
 import server/rules
 import server/store
-import ./consumer { Consumer, Event }
+import ./consumer { Commit, Consumer, Event }
 import ./coordinator { Seat, Timeouts }
 import ./groups { GroupId }
 import ./names { Name, RecordLimit }
@@ -52,4 +52,12 @@ pub fn Member.poll(
       return []
     }
   }
+}
+
+// The lease is checked in the change that saves the position, so nobody can take over in between.
+pub fn Member.commit(self, commit: Commit) {
+  database.change(rules.no_caller(), (state, tx) => {
+    tx.allow_when_full()  // Consumers have to be able to catch up with a log that's full.
+    @consumer.commit(edit state, commit)
+  })
 }

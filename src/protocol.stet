@@ -1,9 +1,10 @@
 // Parses a line into a request, and lays out a reply. README.md describes the protocol.
 import time
-import ./consumer { Event }
+import ./consumer { Commit, Event }
 import ./groups { GroupId }
 import ./names { Name, Offset, Partition, PartitionCount, RecordKey, RecordLimit, Value }
 import ./rejection { Rejection }
+import ./roster { Epoch }
 import ./topics { Place, Record }
 
 pub const max_line_size = names.max_value_size + 2048
@@ -21,6 +22,7 @@ pub type Request =
   | read(topic: Name, start: Place, limit: RecordLimit)
   | join(group: GroupId, name: Name)
   | poll(limit: RecordLimit, wait: Duration)
+  | commit(Commit)
 
 // Returns none for anything but a well-formed request.
 pub fn parse(line: [u8]) -> Request? {
@@ -37,6 +39,11 @@ pub fn parse(line: [u8]) -> Request? {
       :read(try Name.of(topic), try parse_place(partition, offset), try parse_limit(limit))
     ["JOIN", topic, group, name] => :join(try parse_group(topic, group), try Name.of(name))
     ["POLL", limit, wait] => :poll(try parse_limit(limit), try parse_wait(wait))
+    [verb, partition, epoch, offset] if verb is "COMMIT" | "RELEASE" => :commit(Commit {
+      place: try parse_place(partition, offset),
+      epoch: try Epoch.of(try epoch.parse_digits(10)),
+      releases: verb == "RELEASE",
+    })
     else => none
   }
 }

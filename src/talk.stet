@@ -86,6 +86,10 @@ fn Session.respond(edit self, edit connection: listener.Connection, request: Req
     :join(group, name) => @join(edit connection, group, name)
     :poll(limit, wait) =>
       protocol.listing(protocol.event_lines(@joined().poll(edit connection, limit, wait)))
+    :commit(commit) => {
+      @joined().commit(commit)
+      "OK\n"
+    }
   }
 }
 
