@@ -7,6 +7,7 @@ import ./groups { GroupId }
 import ./state { database }
 
 const retry_delay = 1s
+const deadline_check_interval = 500ms
 const member_left = tasks.Notify.new()
 
 pub data Timeouts { session: Duration }
@@ -42,8 +43,12 @@ pub unique type Seat { group: GroupId, pub readonly member: MemberId }
 
 pub fn Seat.new(group: GroupId) -> Seat { Seat { group, member: Door.next_member() } }
 
+pub fn run(timeouts: Timeouts) {
+  _ = tasks.all(() => remove_departed(timeouts), () => evict_late_owners(timeouts))
+}
+
 // Members that go together are removed together, so that partitions aren't passed among them.
-pub fn remove_departed(timeouts: Timeouts) {
+fn remove_departed(timeouts: Timeouts) {
   var departed = Map<GroupId, Set<MemberId>>()
   while member_left.wait_until(forever, () => not departed.is_empty() or Door.has_departures()) {
     for (group, member) in Door.take_departures() {
@@ -62,5 +67,24 @@ pub fn remove_departed(timeouts: Timeouts) {
     }
 
     departed.clear()
+  }
+}
+
+// An owner that keeps talking but never releases would otherwise hold up its group forever.
+fn evict_late_owners(timeouts: Timeouts) {
+  while tasks.sleep(deadline_check_interval) is :woke {
+    now = Clock.monotonic()
+    late_groups = database.state().groups.with_late_owners(now)
+    if late_groups.is_empty() { continue }
+
+    // The change looks again at who is late, since a release may get there first.
+    database.change(rules.no_caller(), (state, tx) => {
+      tx.allow_when_full()
+      for group in late_groups {
+        state.groups.evict_late_owners(group, now, timeouts.release_deadline())
+      }
+    }) catch e {
+      Log.line("can't evict late owners yet: {e}")
+    }
   }
 }

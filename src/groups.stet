@@ -53,8 +53,28 @@ pub fn Groups.join(
 // It's fine if some of them have been removed already.
 pub fn Groups.remove_members(edit self, id: GroupId, gone: Set<MemberId>, deadline: MonotonicTime) {
   roster = @rosters.get(id) else return
+  if not gone.any(member => roster.members.has(member)) { return }
   remaining = roster.without(gone, deadline) else return @rosters.remove(id)
   @rosters.put(id, Frozen.of(remaining))
+}
+
+pub fn Groups.with_late_owners(self, now: MonotonicTime) -> List<GroupId> {
+  var found = List<GroupId>()
+  for row in @rosters.all() {
+    if not row.value().late_owners(now).is_empty() { found.push(row.key()) }
+  }
+
+  found
+}
+
+pub fn Groups.evict_late_owners(
+  edit self,
+  id: GroupId,
+  now: MonotonicTime,
+  deadline: MonotonicTime,
+) {
+  roster = @rosters.get(id) else return
+  @remove_members(id, Set.of(roster.late_owners(now)), deadline)
 }
 
 // Whether the lease is that of the partition's current owner.

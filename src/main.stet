@@ -29,7 +29,7 @@ fn run_listener(options: Options) {
     port => Console.line("listening on {options.listen.line_with_port(port)}"),
     connection => talk.handle_connection(edit connection, timeouts),
     talk.send_goodbye,
-    background: () => coordinator.remove_departed(timeouts),
+    background: () => coordinator.run(timeouts),
   )
   if not has_listened { tasks.quit(1) }
 }

@@ -283,3 +283,34 @@ test "whatever fails, a confirmed commit is kept, and a restart leaves no member
     expect was_saved or (was_dropped and reply != "OK")
   })
 }
+
+// ## Late owners
+
+test "an owner that ignores a request to release is evicted, and its commits are refused" {
+  with_records(() => {
+    join("ann")
+    _ = ask("ann", "POLL 9 0")
+    join("bob")
+    expect notices("ann") == "OK 1\nREVOKE 1 1"
+    for _ in 0..3 {
+      expect ask("bob", "POLL 0 9000") == "OK 0"
+      expect ask("ann", "COMMIT 0 1 1") == "OK"
+    }
+
+    expect ask("bob", "POLL 0 4000") == "OK 2\nASSIGN 0 2 1\nASSIGN 1 2 0"
+    expect ask("ann", "COMMIT 0 1 2\nRELEASE 1 1 1") == "ERR stale\nERR stale"
+    expect ask_last("ann", "POLL 9 0") == "ERR evicted"
+    expect notices("bob") == "OK 0"
+  })
+}
+
+test "an owner that releases in time stays in the group" {
+  with_records(() => {
+    join("ann")
+    join("bob")
+    for second in 0..60 {
+      if second == 20 { expect ask("ann", "RELEASE 1 1 0") == "OK" }
+      for name in ["ann", "bob"] { expect ask(name, "POLL 0 400").starts_with("OK ") }
+    }
+  })
+}

@@ -168,3 +168,16 @@ pub fn Roster.release(edit self, lease: Lease) {
   slot = @slots[lease.partition]
   @slots[lease.partition] = Slot { owner: slot.next_owner(), epoch: slot.epoch + 1 }
 }
+
+// Returns the members that were asked to release a partition, and haven't done so in time.
+pub fn Roster.late_owners(self, now: MonotonicTime) -> List<MemberId> {
+  claim every member: MemberId {
+    result.has(member) == any slot in @slots {
+      slot.owner == member and slot.handover is some(handover) and handover.deadline <= now
+    }
+  }
+
+  @slots
+    .filter(slot => { slot.handover is some(handover) and handover.deadline <= now })
+    .map(slot => slot.owner)
+}
