@@ -24,6 +24,8 @@ pub Groups is store.Tables
 
 pub fn Groups.new() -> Groups { Groups {} }
 
+pub fn Groups.of_topic(self, topic: Name) -> List<GroupId> { @positions.all().under(topic).keys() }
+
 pub fn Groups.roster(self, id: GroupId) -> Frozen<Roster>? { @rosters.get(id) }
 
 pub fn Groups.offsets(self, id: GroupId) -> List<Offset> {

@@ -314,3 +314,32 @@ test "an owner that releases in time stays in the group" {
     }
   })
 }
+
+// ## Operators
+
+test "an operator sees each group's lag, and who owns each partition" {
+  with_records(() => {
+    expect ask("admin", "GROUPS t\nGROUPS u\nLAG t g") == "OK 0\nERR missing\nERR missing"
+    join("ann")
+    join("bob")
+    expect ask("auditor", "JOIN t audit cy").starts_with("OK ")
+    close("auditor")
+    _ = ask("ann", "POLL 9 0\nCOMMIT 0 1 1")
+    expect ask("admin", "GROUPS t") == "OK 2\naudit 3 0 empty\ng 2 2 rebalancing"
+
+    expect ask("ann", "RELEASE 1 1 0") == "OK"
+    expect ask("producer", "APPEND t a 4") == "OK 1 1"
+    expect ask("admin", "GROUPS t") == "OK 2\naudit 4 0 empty\ng 3 2 settled"
+    expect ask("admin", "LAG t g") == "OK 2\n0 1 2 1 ann#1\n1 0 2 2 bob#2"
+    expect ask("admin", "LAG t audit") == "OK 2\n0 0 2 2 -\n1 0 2 2 -"
+  })
+}
+
+test "groups of the same name on different topics are separate" {
+  with_records(() => {
+    expect ask("admin", "CREATE tt 1") == "OK"
+    join("ann")
+    expect ask("bob", "JOIN tt g bob").starts_with("OK ")
+    expect ask("admin", "GROUPS t\nGROUPS tt") == "OK 1\ng 3 1 settled\nOK 1\ng 0 1 settled"
+  })
+}

@@ -23,6 +23,8 @@ pub type Request =
   | join(group: GroupId, name: Name)
   | poll(limit: RecordLimit, wait: Duration)
   | commit(Commit)
+  | groups(topic: Name)
+  | lag(group: GroupId)
 
 // Returns none for anything but a well-formed request.
 pub fn parse(line: [u8]) -> Request? {
@@ -44,6 +46,8 @@ pub fn parse(line: [u8]) -> Request? {
       epoch: try Epoch.of(try epoch.parse_digits(10)),
       releases: verb == "RELEASE",
     })
+    ["GROUPS", topic] => :groups(try Name.of(topic))
+    ["LAG", topic, group] => :lag(try parse_group(topic, group))
     else => none
   }
 }

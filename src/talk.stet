@@ -7,6 +7,7 @@ import server/rules
 import server/store
 import ./coordinator { Timeouts }
 import ./groups { GroupId }
+import ./lag
 import ./member { Member }
 import ./names { Name }
 import ./protocol { Append, Request }
@@ -90,6 +91,8 @@ fn Session.respond(edit self, edit connection: listener.Connection, request: Req
       @joined().commit(commit)
       "OK\n"
     }
+    :groups(topic) => protocol.listing(lag.of_topic(database.state(), topic))
+    :lag(group) => protocol.listing(lag.of_group(database.state(), group))
   }
 }
 

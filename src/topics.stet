@@ -43,6 +43,10 @@ pub fn Topics.end(self, topic: Name, partition: Partition) -> Offset {
   @tails.get((topic, partition))?.end else 0
 }
 
+pub fn Topics.ends(self, topic: Name) -> List<Offset> {
+  List.filled_by(@partition_count(topic), partition => @end(topic, partition))
+}
+
 // Saved records depend on this. A change to it would split a key's records over two partitions.
 fn partition_of(key: RecordKey, partition_count: PartitionCount) -> Partition {
   Int(crc.crc32(0, key)) % partition_count
