@@ -126,3 +126,30 @@ pub fn Groups.release(edit self, id: GroupId, lease: Lease) {
   roster.edit_value(it => it.release(lease))
   @rosters.put(id, roster)
 }
+
+// Moves each position back to its target, unless it's already before that. It ends every lease, or
+// a commit that's on its way would undo the rewind.
+pub fn Groups.rewind(edit self, id: GroupId, targets: [Offset]) {
+  claim succeeds == ((old @positions).row(id) is not none)
+
+  // **Rewinds.** A rewind never skips a record, and no commit from before it is accepted after it.
+  claim if succeeds {
+    every partition in 0..targets.size {
+      if (old self).position(id, partition) is some(before) {
+        @position(id, partition) is some(after) and after == min(before, targets[partition])
+      }
+    }
+  }
+
+  claim if succeeds {
+    every lease: Lease { not ((old self).honors(id, lease) and @honors(id, lease)) }
+  }
+
+  offsets = @offsets(id)
+  rewound = List<Offset>.filled_by(offsets.size, i => min(offsets[i], targets[i]))
+  @positions.put(id, Positions { offsets: rewound })
+
+  var roster = @rosters.get(id) else return
+  roster.edit_value(it => it.renew_leases())
+  @rosters.put(id, roster)
+}

@@ -343,3 +343,59 @@ test "groups of the same name on different topics are separate" {
     expect ask("admin", "GROUPS t\nGROUPS tt") == "OK 1\ng 3 1 settled\nOK 1\ng 0 1 settled"
   })
 }
+
+// Appends a fourth record, to partition 0, and has Ann commit all four. Returns that record's time.
+fn read_past_a_later_record() -> Text {
+  wait(1s)
+  expect ask("producer", "APPEND t d 4") == "OK 0 2"
+  join("ann")
+  expect ask("ann", "POLL 9 0\nCOMMIT 0 1 3\nCOMMIT 1 1 1").ends_with("\nOK\nOK")
+  ask("admin", "READ t 0 2 1").words().get(5) else panic("a record has a time")
+}
+
+test "a rewind makes a running group read again from that time, and refuses earlier commits" {
+  with_records(() => {
+    time = read_past_a_later_record()
+    heard = poll_during("ann", () => {
+      expect ask("admin", "REWIND t g {time}") == "OK 2\n0 2 3 1 ann#1\n1 1 1 0 ann#1"
+    })
+
+    expect heard == "OK 3\nASSIGN 0 2 2\nASSIGN 1 2 1\nRECORD 0 2 d 4"
+    expect ask("ann", "COMMIT 0 1 3") == "ERR stale"
+
+    power_loss()
+    start([])
+    expect ask("later", "LAG t g") == "OK 2\n0 2 3 1 -\n1 1 1 0 -"
+    expect ask("later", "REWIND t g 1970-01-01T00:00:00Z") == "OK 2\n0 0 3 3 -\n1 0 1 1 -"
+  })
+}
+
+test "a commit that races with a rewind never undoes it" {
+  with_records(() => {
+    _ = read_past_a_later_record()
+    simulate(only: [], () => {
+      _ = tasks.all(
+        () => ask("admin", "REWIND t g 1970-01-01T00:00:00Z"),
+        () => ask("ann", "COMMIT 0 1 3"),
+      )
+    })
+
+    expect ask("admin", "GROUPS t") == "OK 1\ng 4 1 settled"
+  })
+}
+
+test "a rewind to the far future skips nothing, and a handover goes on after it" {
+  with_records(() => {
+    expect ask("admin", "REWIND t g 2020-01-01T00:00:00Z") == "ERR missing"
+    join("ann")
+    join("bob")
+    _ = ask("ann", "POLL 9 0\nCOMMIT 0 1 1")
+    expect ask("admin", "REWIND t g 9999-12-31T23:59:59Z") == "OK 2\n0 1 2 1 ann#1\n1 0 1 1 ann#1"
+
+    expect ask("ann", "RELEASE 1 1 0") == "ERR stale"
+    expect notices("ann") == "OK 3\nASSIGN 0 2 1\nASSIGN 1 2 0\nREVOKE 1 2"
+    expect ask("ann", "RELEASE 1 2 0") == "OK"
+    expect notices("bob") == "OK 1\nASSIGN 1 3 0"
+    expect ask_last("admin", "REWIND t g yesterday") == "ERR bad"
+  })
+}

@@ -25,6 +25,7 @@ pub type Request =
   | commit(Commit)
   | groups(topic: Name)
   | lag(group: GroupId)
+  | rewind(group: GroupId, to: Moment)
 
 // Returns none for anything but a well-formed request.
 pub fn parse(line: [u8]) -> Request? {
@@ -48,6 +49,7 @@ pub fn parse(line: [u8]) -> Request? {
     })
     ["GROUPS", topic] => :groups(try Name.of(topic))
     ["LAG", topic, group] => :lag(try parse_group(topic, group))
+    ["REWIND", topic, group, to] => :rewind(try parse_group(topic, group), try time.parse(to))
     else => none
   }
 }

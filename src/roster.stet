@@ -169,6 +169,15 @@ pub fn Roster.release(edit self, lease: Lease) {
   @slots[lease.partition] = Slot { owner: slot.next_owner(), epoch: slot.epoch + 1 }
 }
 
+// Assigns each partition to its owner again, which makes the owner start over from the group's
+// position. A handover that's under way goes on.
+pub fn Roster.renew_leases(edit self) {
+  claim every lease: Lease { not ((old self).honors(lease) and @honors(lease)) }
+  claim owners(@slots) == owners(old @slots) and next_owners(@slots) == next_owners(old @slots)
+
+  @slots = @slots.map(slot => Slot { ..slot, epoch: slot.epoch + 1 })
+}
+
 // Returns the members that were asked to release a partition, and haven't done so in time.
 pub fn Roster.late_owners(self, now: MonotonicTime) -> List<MemberId> {
   claim every member: MemberId {

@@ -93,6 +93,7 @@ fn Session.respond(edit self, edit connection: listener.Connection, request: Req
     }
     :groups(topic) => protocol.listing(lag.of_topic(database.state(), topic))
     :lag(group) => protocol.listing(lag.of_group(database.state(), group))
+    :rewind(group, to) => protocol.listing(rewind(group, to))
   }
 }
 
@@ -142,5 +143,16 @@ fn append_all(appends: [Append]) -> Text {
     }
 
     replies
+  })
+}
+
+// Returns the group's lag afterward.
+fn rewind(group: GroupId, to: Moment) -> List<Text> {
+  // Records never change, so the search can be done first, without holding up the writers.
+  targets = store.read_state(database.state(), state => state.topics.offsets_at(group.0, to))
+  database.change(rules.no_caller(), (state, tx) => {
+    tx.allow_when_full()
+    state.groups.rewind(group, targets)
+    lag.of_group(state, group)
   })
 }

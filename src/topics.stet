@@ -105,6 +105,22 @@ pub fn Topics.read(self, topic: Name, start: Place, edit budget: Budget) -> List
   found
 }
 
+// Returns, for each partition, the offset of its first record from that time on, or else its end.
+pub fn Topics.offsets_at(self, topic: Name, time: Moment) -> List<Offset> {
+  List.filled_by(@partition_count(topic), partition => @offset_at(topic, partition, time))
+}
+
+fn Topics.offset_at(self, topic: Name, partition: Partition, time: Moment) -> Offset {
+  var low: Offset = 0, high = @end(topic, partition)
+  while low < high {
+    middle = low + (high - low) / 2
+    record = @records.get((topic, partition, middle)) else panic("a partition has no gaps")
+    if record.time < time { low = middle + 1 } else { high = middle }
+  }
+
+  low
+}
+
 // Whether every earlier record is still there, and every earlier topic has the same partitions.
 pub fn Topics.keeps_history_of(self, before: Topics) -> Bool {
   @records.all_old_rows(before.records, _ => false)
