@@ -52,6 +52,12 @@ pub fn Groups.join(
   @rosters.put(id, roster)
 }
 
+pub fn Groups.forget(edit self, id: GroupId) {
+  if not @positions.has(id) { fail Rejection.missing }
+  if @rosters.has(id) { fail Rejection.in_use }
+  @positions.remove(id)
+}
+
 // It's fine if some of them have been removed already.
 pub fn Groups.remove_members(edit self, id: GroupId, gone: Set<MemberId>, deadline: MonotonicTime) {
   roster = @rosters.get(id) else return

@@ -399,3 +399,17 @@ test "a rewind to the far future skips nothing, and a handover goes on after it"
     expect ask_last("admin", "REWIND t g yesterday") == "ERR bad"
   })
 }
+
+test "a group can be forgotten once it has no members, and then starts afresh" {
+  with_records(() => {
+    join("ann")
+    _ = ask("ann", "POLL 9 0\nCOMMIT 0 1 2")
+    expect ask("admin", "FORGET t g") == "ERR in_use"
+    close("ann")
+    wait(100ms)
+    expect ask("admin", "FORGET t g\nFORGET t g\nGROUPS t") == "OK\nERR missing\nOK 0"
+
+    join("bob")
+    expect notices("bob") == "OK 2\nASSIGN 0 1 0\nASSIGN 1 1 0"
+  })
+}

@@ -26,6 +26,7 @@ pub type Request =
   | groups(topic: Name)
   | lag(group: GroupId)
   | rewind(group: GroupId, to: Moment)
+  | forget(group: GroupId)
 
 // Returns none for anything but a well-formed request.
 pub fn parse(line: [u8]) -> Request? {
@@ -50,6 +51,7 @@ pub fn parse(line: [u8]) -> Request? {
     ["GROUPS", topic] => :groups(try Name.of(topic))
     ["LAG", topic, group] => :lag(try parse_group(topic, group))
     ["REWIND", topic, group, to] => :rewind(try parse_group(topic, group), try time.parse(to))
+    ["FORGET", topic, group] => :forget(try parse_group(topic, group))
     else => none
   }
 }

@@ -8,4 +8,5 @@ pub type Rejection =
   | joined      // This connection is already a member of a group.
   | not_joined  // This connection isn't a member of a group.
   | evicted     // The member is no longer in its group.
+  | in_use      // The group has members.
   | too_many    // One of the server's quotas is used up.

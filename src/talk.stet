@@ -94,6 +94,10 @@ fn Session.respond(edit self, edit connection: listener.Connection, request: Req
     :groups(topic) => protocol.listing(lag.of_topic(database.state(), topic))
     :lag(group) => protocol.listing(lag.of_group(database.state(), group))
     :rewind(group, to) => protocol.listing(rewind(group, to))
+    :forget(group) => {
+      database.change(rules.no_caller(), (state, _) => state.groups.forget(group))
+      "OK\n"
+    }
   }
 }
 
