@@ -284,6 +284,59 @@ test "whatever fails, a confirmed commit is kept, and a restart leaves no member
   })
 }
 
+// Joins, and does as it's asked for a few rounds. Returns the records that it was sent. It commits
+// each one, so no other member should be sent the same.
+fn consume(name: Str, rounds: Int) -> List<Text> {
+  join(name)
+  var epochs = Map<Text, Text>(), positions = Map<Text, Int>(), received = List<Text>()
+  for _ in 0..rounds {
+    for line in ask(name, "POLL 2 200").lines() {
+      match line.words().list() {
+        ["ASSIGN", partition, epoch, offset] => {
+          epochs[partition] = epoch
+          positions[partition] = offset.to_int() else panic("an offset is a number")
+        }
+        ["REVOKE", partition, epoch] => {
+          expect ask(name, "RELEASE {partition} {epoch} {positions[partition]}") == "OK"
+        }
+        ["RECORD", partition, offset, _, key, _] => {
+          expect offset.to_int() == positions[partition]
+          positions[partition] += 1
+          received.push(key)
+          expect ask(name, "COMMIT {partition} {epochs[partition]} {positions[partition]}") == "OK"
+        }
+        else => { expect line.starts_with("OK ") }
+      }
+    }
+  }
+
+  received
+}
+
+test "members that join, read and leave at once handle each record exactly once between them" {
+  with_server(() => {
+    keys = List.filled_by(12, i => "k{i}").sorted()
+    expect ask("admin", "CREATE t 4") == "OK"
+    (_, early, second, third) = simulate(
+      only: [],
+      () => tasks.all(
+        () => {
+          for key in keys { _ = ask("producer", "APPEND t {key} v") }
+        },
+        () => {
+          received = consume("ann", 3)
+          close("ann")
+          received
+        },
+        () => consume("bob", 20),
+        () => consume("cy", 20),
+      ),
+    )
+    expect (early + second + third).sorted() == keys
+    expect ask("admin", "GROUPS t") == "OK 1\ng 0 2 settled"
+  })
+}
+
 // ## Late owners
 
 test "an owner that ignores a request to release is evicted, and its commits are refused" {
