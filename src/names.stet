@@ -2,7 +2,7 @@
 // where it's read. The spec gives no limits, so these are the server's own.
 
 pub const max_partitions = 256
-pub const max_value_size = 1 << 20
+pub const max_value_size = 512 << 10  // The store holds up other work to write a row of over 1 MB.
 
 pub type Name = Text where is_name(it)
 pub type PartitionCount = Int where 1 <= it <= max_partitions

@@ -33,7 +33,7 @@ pub fn parse(line: [u8]) -> Request? {
   text = try line.utf8()
   if text.strip_prefix("APPEND ") is some(rest) { return :append(try parse_append(rest)) }
 
-  // Only an APPEND can be long, so don't split a megabyte of anything else into words.
+  // Only an APPEND can be long, so don't split a long line of anything else into words.
   if text.size > 256 { return none }
   match text.split(' ').list() {
     ["CREATE", topic, count] =>

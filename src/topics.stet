@@ -79,6 +79,10 @@ pub fn Topics.append(edit self, topic: Name, key: RecordKey, value: Value, now: 
   Place { partition, offset: tail.end }
 }
 
+fn Topics.record(self, topic: Name, partition: Partition, offset: Offset) -> Record {
+  @records.get((topic, partition, offset)) else panic("a partition has no gaps before its end")
+}
+
 // How much more fits in one reply. The record that uses up the bytes is still sent, so that a large
 // one can't block its partition.
 pub type Budget { records: RecordLimit, bytes: Int = 1 << 20 }
@@ -90,13 +94,14 @@ pub fn Budget.is_spent(self) -> Bool { @records == 0 or @bytes <= 0 }
 // Returns consecutive records from `start` on, as many as the budget allows.
 pub fn Topics.read(self, topic: Name, start: Place, edit budget: Budget) -> List<Record> {
   if start.partition >= @partition_count(topic) { fail Rejection.missing }
-  if start.offset > @end(topic, start.partition) { fail Rejection.range }
+  end = @end(topic, start.partition)
+  if start.offset > end { fail Rejection.range }
 
+  // A walk over the table would read ahead of the budget, which is slow when records are large.
   var found = List<Record>()
-  rows = @records.all().under((topic, start.partition)).from((topic, start.partition, start.offset))
-  for row in rows {
+  for offset in start.offset..end {
     if budget.is_spent() { break }
-    record = row.value()
+    record = @record(topic, start.partition, offset)
     budget.records -= 1
     budget.bytes -= record.key.size + record.value.size
     found.push(record)
@@ -114,8 +119,7 @@ fn Topics.offset_at(self, topic: Name, partition: Partition, time: Moment) -> Of
   var low: Offset = 0, high = @end(topic, partition)
   while low < high {
     middle = low + (high - low) / 2
-    record = @records.get((topic, partition, middle)) else panic("a partition has no gaps")
-    if record.time < time { low = middle + 1 } else { high = middle }
+    if @record(topic, partition, middle).time < time { low = middle + 1 } else { high = middle }
   }
 
   low
