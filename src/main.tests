@@ -1,6 +1,8 @@
 // These tests run the real main on a simulated network, disk and clock.
 import tasks
-import server/scenarios { checkpoint, close, power_loss, send_sigterm, set_disk_fault, start, wait }
+import server/scenarios {
+  checkpoint, close, power_loss, send_sigterm, set_disk_fault, start, wait, write_bytes,
+}
 import ./scenes { ask, ask_last, ask_untimed }
 
 with scenarios
@@ -215,6 +217,22 @@ test "a member that goes silent is dropped after the session timeout, and one th
     expect ask("bob", "POLL 0 9000") == "OK 0"
     wait(14s)
     expect notices("bob") == "OK 0"
+  })
+}
+
+test "a member that stops reading its replies is dropped too" {
+  with_records(() => {
+    join("ann")
+    join("bob")
+    expect ask("ann", "POLL 0 0\nRELEASE 1 1 0").ends_with("\nOK")
+    expect ask("ann", "POLL 9 0").starts_with("OK 2")
+    expect ask("bob", "POLL 0 0") == "OK 1\nASSIGN 1 2 0"
+
+    // The test stops reading after a millisecond, long before the large record comes.
+    _ = write_bytes("ann", "POLL 9 9000\n", 1ms)
+    expect ask("producer", "APPEND t d " + "x".repeat(400_000)) == "OK 0 2"
+    expect ask("bob", "POLL 0 9000") == "OK 0"
+    expect ask("bob", "POLL 0 9000") == "OK 1\nASSIGN 0 2 0"
   })
 }
 

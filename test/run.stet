@@ -1,0 +1,130 @@
+// Checks the built server, for what a simulation can't show: real sockets, a real kill, and the
+// largest sizes. The test runner starts this in an empty folder, and sets PROGRAM and PORT.
+import exec
+import net
+import settings
+import server/listener
+
+const partition_count = 256
+const max_value_size = 512 << 10
+const record_count = 100_000
+const member_count = 300
+
+unique type Client { socket: net.Conn, connection: listener.Connection }
+
+fn Client.new(port: net.Port) -> Client {
+  socket = net.connect("127.0.0.1", port)
+  connection = listener.wrap_outgoing(socket.id(), 60s)
+  Client { socket, connection }
+}
+
+fn Client.read_line(edit self) -> Text { @connection.read_line(1 << 20).utf8_lossy() }
+
+fn Client.ask(edit self, request: Str) -> Text {
+  @connection.send("{request}\n")
+  @read_line()
+}
+
+fn Client.list(edit self, request: Str) -> List<Text> {
+  header = @ask(request)
+  count = header.trim_prefix("OK ").to_int() else panic("{request} gave {header}")
+  List.filled_by(count, _ => @read_line())
+}
+
+fn verify(holds: Bool, what: Str) {
+  if not holds { panic("expected that {what}") }
+}
+
+fn start_server(port: net.Port) -> exec.Child {
+  program = Env.get("PROGRAM") else panic("PROGRAM isn't set")
+  command = exec.any_program(program, ["--listen", "127.0.0.1:{port}", "--session-timeout", "5m"])
+  :started(server) = exec.start(command, exec.Start { output: :pipe, error: :inherit })
+    else panic("the server didn't start")
+  if Exec.stream(server, :output)?.next() is none { panic("the server didn't start") }
+  server
+}
+
+// Record i has the value i, and one of a thousand keys.
+fn produce(port: net.Port) {
+  var producer = Client(port)
+  verify(producer.ask("CREATE t {partition_count}") == "OK", "a topic is created")
+  for first in 0..record_count by 1000 {
+    producer.connection.send(List.filled_by(1000, i => "APPEND t k{i} {first + i}\n").join(""))
+    for _ in 0..1000 {
+      verify(producer.read_line().starts_with("OK "), "an append is confirmed")
+    }
+  }
+}
+
+fn check_order(port: net.Port) {
+  var consumer = Client(port), counts = Map<Text, Int>()
+  verify(consumer.ask("JOIN t readers ann").starts_with("OK "), "a member joins")
+  verify(consumer.list("POLL 0 0").size == partition_count, "a lone member owns every partition")
+  loop {
+    lines = consumer.list("POLL 10000 0")
+    if lines.is_empty() { break }
+    for line in lines {
+      ["RECORD", _, _, _, key, value] = line.words().list() else panic("not a record: {line}")
+      verify(value.to_int()?.floor_div(1000) == (counts.get(key) else 0), "{key} keeps its order")
+      counts.increment(key)
+    }
+  }
+
+  verify(counts.values().sum() == record_count, "every confirmed record is read")
+}
+
+fn check_largest_records(port: net.Port) {
+  var client = Client(port)
+  record = "k".repeat(1024) + " " + "v".repeat(max_value_size)
+  verify(client.ask("CREATE large 1") == "OK", "a topic is created")
+  for i in 0..20 {
+    verify(client.ask("APPEND large {record}") == "OK 0 {i}", "the largest fits")
+  }
+
+  lines = client.list("READ large 0 0 10000")
+  verify(lines.size == 2 and lines.all(line => line.ends_with(record)), "it's read back whole")
+  verify(client.ask("APPEND large {record}v") == "ERR bad", "a larger one is refused")
+}
+
+// Has every member release what it's asked to, and returns how many partitions they were asked for.
+fn settle(edit members: List<Client>) -> Int {
+  var released = 0
+  for edit member in members {
+    for line in member.list("POLL 0 0") {
+      ["REVOKE", partition, epoch] = line.words().list() else continue
+      verify(member.ask("RELEASE {partition} {epoch} 0") == "OK", "an owner can release")
+      released += 1
+    }
+  }
+
+  released
+}
+
+fn check_crowd(port: net.Port) {
+  var members = List<Client>(), operator = Client(port)
+  for i in 0..member_count {
+    members.push(Client(port))
+    verify(members[i].ask("JOIN t crowd m{i}").starts_with("OK "), "a member joins")
+  }
+
+  verify(settle(edit members) == partition_count - 1, "the first member keeps one partition")
+  owners = operator.list("LAG t crowd").map(line => "{line.cut_last(' ').1 else ""}")
+  verify(Set.of(owners).size == partition_count, "nobody has two partitions")
+  verify(
+    operator.list("GROUPS t")[0] == "crowd {record_count} {member_count} settled",
+    "it settles",
+  )
+}
+
+fn main() {
+  port = settings.port("PORT") else panic("PORT isn't set")
+  killed = start_server(port)
+  produce(port)
+  _ = exec.stop(killed, :kill, 10s)
+
+  server = start_server(port)
+  check_order(port)
+  check_largest_records(port)
+  check_crowd(port)
+  verify(exec.stop(server, :term, 10s) is :exited(0), "the server stops cleanly")
+}
