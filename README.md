@@ -1,3 +1,89 @@
 # partlog
 
-A TCP log server that divides partitions among the members of consumer groups.
+A TCP log server. Producers append keyed records to a topic's partitions, and consumers join named groups that share those partitions out. Each group reads the whole history at its own pace. Operators can see a group's lag, or rewind it to a time.
+
+    stet build
+    tmp/main --listen 127.0.0.1:7000 --data data
+
+`--session-timeout` is how long a member may be silent, and is 15s by default. There's no sign-in or TLS, so listen only where you trust every client.
+
+## A first session
+Connect with any line-based client, such as `nc 127.0.0.1 7000`. What you type is marked `>`. Once you've joined, send a line at least every 15 seconds.
+
+    > CREATE orders 2
+    OK
+    > APPEND orders ann bought a hat
+    OK 1 0
+    > JOIN orders billing worker
+    OK 1 15000
+    > POLL 100 5000
+    OK 3
+    ASSIGN 0 1 0
+    ASSIGN 1 1 0
+    RECORD 1 0 2027-01-06T09:30:00.000Z ann bought a hat
+    > COMMIT 1 1 1
+    OK
+    > GROUPS orders
+    OK 1
+    billing 0 1 settled
+
+## The protocol
+A request is one line of UTF-8, with single spaces between its words. Replies come in order, and the server sends nothing unasked. A *listing* is `OK n` and then n lines.
+
+| Request | Reply |
+|-|-|
+| `CREATE topic partitions` | `OK`. The number of partitions never changes. |
+| `TOPICS` | A listing of `topic partitions` |
+| `APPEND topic key value` | `OK partition offset`, once it's on disk. The value is the rest of the line, and the partition is the key's CRC-32 modulo their number. |
+| `READ topic partition offset limit` | A listing of `RECORD` lines, without joining a group |
+| `JOIN topic group name` | `OK member-id session-timeout-ms`. The connection is a member until it closes. |
+| `POLL limit wait-ms` | A listing of the events below, with up to `limit` records. If there are none, it waits until there are, the time is up or you send another request. |
+| `COMMIT partition epoch offset` | `OK`, once it's on disk. The offset is that of the first record that you haven't finished with. |
+| `RELEASE partition epoch offset` | The same, and it gives up the partition. |
+| `GROUPS topic` | A listing of `group lag members status`. The status is `empty`, `rebalancing` or `settled`. |
+| `LAG topic group` | A listing of `partition position end lag owner`. The owner is `name#member-id`, or `-`. |
+| `REWIND topic group time` | Moves the group back to its first records from that RFC 3339 time on, and replies as `LAG` does. |
+| `FORGET topic group` | `OK`. It deletes the positions of a group that has no members. |
+
+| Event | What a member does |
+|-|-|
+| `ASSIGN partition epoch offset` | Takes the partition, whose records follow from that offset. After a rewind, this comes again with a new epoch, and the old one is no good. |
+| `RECORD partition offset time key value` | Handles it, and commits when it likes. |
+| `REVOKE partition epoch` | Finishes with what it was sent from that partition, and sends `RELEASE`. |
+
+A member is dropped if it's silent for the session timeout, and `POLL 0 0` will do as a heartbeat. It's also evicted if it hasn't released a partition two session timeouts after the server decided to move it. The next owner starts from the last commit, so a record may be handled twice.
+
+Appends that you send without waiting share a sync of the disk. Keep reading the replies as you send. If the connection ends, send again in order from the first append that had no `OK`, which may store some records twice.
+
+| `ERR` | Meaning |
+|-|-|
+| `bad` | The line isn't a well-formed request. |
+| `missing`, `exists`, `in_use` | There's no such topic, partition or group; the topic exists; the group has members. |
+| `joined`, `not_joined`, `evicted` | The connection is already a member, isn't one yet, or no longer is. |
+| `stale` | You don't own that partition in that epoch. Poll to find out what you do own. |
+| `range` | A read starts past the end, or a commit goes back or past what you were sent. |
+| `too_many` | A quota is used up. |
+| `unavailable`, `unsure` | The server is out of room, or its disk failed. After `unsure`, the request may have taken effect. |
+
+The server closes the connection after `bad`, `evicted`, `unavailable`, `unsure` and any refused append, so that later appends can't overtake it.
+
+**Limits.** A name is 1 to 64 letters, digits, dots, dashes or underscores. A key is 1 to 1,024 bytes, all above the space character, and a value is up to 512 KiB with no CR or LF. There may be 1,000 topics, each with 256 partitions and 1,000 groups, and a group may have 1,000 members. A reply has at most 10,000 records, and stops after about a megabyte of them. A poll waits 10 seconds at most.
+
+## How sure it is
+**Proved,** of the functions that make these decisions, for every call that returns:
+- Two members never both own a partition. A join or a departure takes nothing from a member that stays.
+- Once a group has settled, every partition belongs to a member, and shares differ by at most one.
+- At each join or departure, no balanced plan would move fewer partitions from their current owners.
+- A commit is accepted exactly when it's from the current owner in the current epoch, and lies between the group's position and what that member is said to have been sent. It changes no other position. Counting what was sent is only tested.
+- A rewind never moves a position forward, and ends every epoch, so an earlier commit can't undo it. Finding the records for a time is only tested.
+- A record goes at the end of a partition that depends only on its key and the number of partitions. Reading records back in order is only tested.
+
+**Checked on every write:** no saved record is changed or removed, and no topic's number of partitions changes.
+
+**Only tested:** everything else. That includes the protocol, that each request reaches the right function, what a poll returns, the timeouts, the lag reports, and that confirmed appends and commits survive crashes and power failures.
+
+## Where things are
+- **topics** has the log, and **groups** has each group's positions and roster. Both are in the one store, **state**.
+- **balance** plans who should own what, **fewest_moves** proves that plan the shortest, and **roster** hands partitions over.
+- **consumer** works out what a member is due, and **lag** makes the operators' reports.
+- **talk**, **protocol** and **member** serve a connection, and **coordinator** removes members in the background.
