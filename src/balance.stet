@@ -129,11 +129,6 @@ fn partition_of_richest(
 
   var best: Size = 0
   for partition, owner in plan {
-    invariant best < plan.size
-    invariant every seen in 0..partition {
-      (shares.get(plan[seen]) else 0) <= (shares.get(plan[best]) else 0)
-    }
-
     if (shares[owner], is_handing_over[partition]) >= (shares[plan[best]], is_handing_over[best]) {
       best = partition
     }

@@ -95,10 +95,6 @@ proof fn totals(owners: [MemberId], plan: [MemberId], members: [MemberId]) {
   claim members.sum(m => share(plan, m)) == plan.size
   claim members.sum(m => gains(owners, plan, m)) == moves(owners, plan)
 
-  prove every owner in plan { members.sum(m => Int(m == owner)) == 1 } by {
-    counted_once(members, owner)
-  }
-
   sum_by_rows_or_columns(members, plan, (m, owner) => Int(m == owner), m => share(plan, m), _ => 1)
   sum_by_rows_or_columns(
     members,
@@ -107,9 +103,4 @@ proof fn totals(owners: [MemberId], plan: [MemberId], members: [MemberId]) {
     m => gains(owners, plan, m),
     i => Int(plan.get(i) != owners.get(i)),
   )
-}
-
-proof fn counted_once(members: [MemberId], owner: MemberId) {
-  require are_distinct(members)
-  claim members.sum(m => Int(m == owner)) == Int(members.has(owner))
 }

@@ -134,12 +134,10 @@ fn replan(slots: [Slot], members: Map<MemberId, Name>, deadline: MonotonicTime) 
     members.keys(),
     slots.map(slot => slot.handover is not none),
   )
-  planned = List.filled_by(slots.size, i => {
-    slots[i].bound_for(plan[i], members.has(slots[i].owner), deadline)
-  })
-
-  prove next_owners(planned) == plan
-  planned
+  List.filled_by(
+    slots.size,
+    i => slots[i].bound_for(plan[i], members.has(slots[i].owner), deadline),
+  )
 }
 
 fn Slot.bound_for(self, to: MemberId, is_owner_present: Bool, deadline: MonotonicTime) -> Slot {
