@@ -171,6 +171,7 @@ pub fn Roster.release(edit self, lease: Lease) {
 // position. A handover that's under way goes on.
 pub fn Roster.renew_leases(edit self) {
   claim every lease: Lease { not ((old self).honors(lease) and @honors(lease)) }
+  claim every i in 0..@slots.size { @slots[i].epoch > (old @slots)[i].epoch }
   claim owners(@slots) == owners(old @slots) and next_owners(@slots) == next_owners(old @slots)
 
   @slots = @slots.map(slot => Slot { ..slot, epoch: slot.epoch + 1 })
