@@ -15,7 +15,7 @@ import ./talk
 data Options is cli.Cli {
   listen: net.Address,                    // where clients connect
   data: cli.File?,                        // the folder that holds the log (data by default)
-  session_timeout: SessionTimeout = 15s,  // how long a member may be silent, from 100ms to 1h
+  session_timeout: SessionTimeout = 15s,  // how long a member may be silent
 }
 
 type SessionTimeout = Duration where 100ms <= it <= 1h
