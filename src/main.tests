@@ -355,6 +355,28 @@ test "members that join, read and leave at once handle each record exactly once 
   })
 }
 
+test "when a release races with the heir's departure and a join, the next owner starts from it" {
+  with_records(() => {
+    join("ann")
+    _ = ask("ann", "POLL 9 0")
+    join("bob")
+    simulate(only: [], () => {
+      _ = tasks.all(
+        () => { expect ask("ann", "RELEASE 1 1 1") == "OK" },
+        () => close("bob"),
+        () => join("cy"),
+      )
+    })
+
+    // Whoever got the partition in between, Cy ends up with it, and Ann's commit was her last.
+    expect ask("ann", "COMMIT 1 1 1") == "ERR stale"
+    close("ann")
+    wait(100ms)
+    expect ask("admin", "LAG t g") == "OK 2\n0 0 2 2 cy#3\n1 1 1 0 cy#3"
+    expect ask_untimed("cy", "POLL 9 0").ends_with(" 1\nRECORD 0 0 d 1\nRECORD 0 1 d 2")
+  })
+}
+
 // ## Late owners
 
 test "an owner that ignores a request to release is evicted, and its commits are refused" {
