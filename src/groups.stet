@@ -32,6 +32,29 @@ pub fn Groups.offsets(self, id: GroupId) -> List<Offset> {
   @positions.get(id)?.offsets else fail Rejection.missing
 }
 
+// Whether the lease is that of the partition's current owner.
+pub spec fn Groups.honors(self, id: GroupId, lease: Lease) -> Bool {
+  @rosters.row(id) is some(roster) and roster.honors(lease)
+}
+
+pub spec fn Groups.has_member(self, id: GroupId, member: MemberId) -> Bool {
+  @rosters.row(id) is some(roster) and roster.members.has(member)
+}
+
+pub spec fn Groups.position(self, id: GroupId, partition: Int) -> Int? {
+  (try @positions.row(id)).offsets.get(partition)
+}
+
+// Every other group has the same positions, members and leases as before.
+pub spec fn Groups.differs_only_in(self, before: Groups, id: GroupId) -> Bool {
+  every other: GroupId {
+    if other != id {
+      @positions.row(other) == before.positions.row(other)
+        and identical(@rosters.row(other), before.rosters.row(other))
+    }
+  }
+}
+
 // A group is created when it's first joined, and starts from the oldest records.
 pub fn Groups.join(
   edit self,
@@ -41,6 +64,24 @@ pub fn Groups.join(
   name: Name,
   deadline: MonotonicTime,
 ) {
+  // Only a quota can refuse a join.
+  claim succeeds == (old self).has_room_in(id)
+  claim @differs_only_in(old self, id)
+  claim if (old @positions).row(id) is not none {
+    identical(@positions, old @positions)
+  } else if succeeds {
+    @positions.row(id) is some(row)
+      and row.offsets.size == partition_count
+      and every offset in row.offsets { offset == 0 }
+  }
+
+  claim if succeeds {
+    @rosters.row(id) is some(after) and match (old @rosters).row(id) {
+      some(before) => after.follows_join(before, member, deadline)
+      none => after.is_founded_by(member) and after.slots.size == partition_count
+    }
+  }
+
   if not @positions.has(id) {
     if @positions.count_under(id.0) >= max_groups_per_topic { fail Rejection.too_many }
     @positions.insert(id, Positions { offsets: List<Offset>.filled(partition_count, 0) })
@@ -52,7 +93,17 @@ pub fn Groups.join(
   @rosters.put(id, roster)
 }
 
+spec fn Groups.has_room_in(self, id: GroupId) -> Bool {
+  (@positions.row(id) is not none or @positions.count_in(:under(id.0)) < max_groups_per_topic)
+    and (@rosters.row(id)?.members.size else 0) < roster.max_members
+}
+
 pub fn Groups.forget(edit self, id: GroupId) {
+  // A group that's being read is never forgotten.
+  claim succeeds == ((old @positions).row(id) is not none and (old @rosters).row(id) is none)
+  claim if succeeds { @positions.row(id) is none } else { identical(self, old self) }
+  claim @differs_only_in(old self, id) and identical(@rosters, old @rosters)
+
   if not @positions.has(id) { fail Rejection.missing }
   if @rosters.has(id) { fail Rejection.in_use }
   @positions.remove(id)
@@ -60,13 +111,43 @@ pub fn Groups.forget(edit self, id: GroupId) {
 
 // It's fine if some of them have been removed already.
 pub fn Groups.remove_members(edit self, id: GroupId, gone: Set<MemberId>, deadline: MonotonicTime) {
+  claim @follows_departure(old self, id, gone, deadline)
+
   roster = @rosters.get(id) else return
   if not gone.any(member => roster.members.has(member)) { return }
   remaining = roster.without(gone, deadline) else return @rosters.remove(id)
   @rosters.put(id, Frozen.of(remaining))
 }
 
+// Just those members are out of the group, which is planned again only if that changed anything. No
+// position has moved, and no other group has changed.
+spec fn Groups.follows_departure(
+  self,
+  before: Groups,
+  id: GroupId,
+  gone: Set<MemberId>,
+  deadline: MonotonicTime,
+) -> Bool {
+  identical(@positions, before.positions)
+    and @differs_only_in(before, id)
+    and if not any member in gone { before.has_member(id, member) } {
+      identical(@rosters, before.rosters)
+    } else {
+      before.rosters.row(id) is some(was) and match @rosters.row(id) {
+        some(now) => now.follows_departure(was, gone, deadline)
+        none => every member, _ in was.members { gone.has(member) }
+      }
+    }
+}
+
 pub fn Groups.with_late_owners(self, now: MonotonicTime) -> List<GroupId> {
+  // No late owner is overlooked.
+  claim every id: GroupId {
+    if @rosters.row(id) is some(roster) and not roster.late_owners(now).is_empty() {
+      result.has(id)
+    }
+  }
+
   var found = List<GroupId>()
   for row in @rosters.all() {
     if not row.value().late_owners(now).is_empty() { found.push(row.key()) }
@@ -81,17 +162,14 @@ pub fn Groups.evict_late_owners(
   now: MonotonicTime,
   deadline: MonotonicTime,
 ) {
+  // A member is evicted if it's late, and for no other reason.
+  claim match (old @rosters).row(id) {
+    some(before) => @follows_departure(old self, id, Set.of(before.late_owners(now)), deadline)
+    none => identical(self, old self)
+  }
+
   roster = @rosters.get(id) else return
   @remove_members(id, Set.of(roster.late_owners(now)), deadline)
-}
-
-// Whether the lease is that of the partition's current owner.
-spec fn Groups.honors(self, id: GroupId, lease: Lease) -> Bool {
-  @rosters.row(id) is some(roster) and roster.honors(lease)
-}
-
-spec fn Groups.position(self, id: GroupId, partition: Int) -> Int? {
-  (try @positions.row(id)).offsets.get(partition)
 }
 
 // Saves the group's position in one partition. `sent_up_to` is the offset after the last record
@@ -115,6 +193,8 @@ pub fn Groups.commit(edit self, id: GroupId, lease: Lease, offset: Offset, sent_
     }
   }
 
+  claim identical(@rosters, old @rosters)
+
   roster = @rosters.get(id) else fail Rejection.stale
   if not roster.honors(lease) { fail Rejection.stale }
 
@@ -127,6 +207,14 @@ pub fn Groups.commit(edit self, id: GroupId, lease: Lease, offset: Offset, sent_
 pub fn Groups.release(edit self, id: GroupId, lease: Lease) {
   claim succeeds == (old self).honors(id, lease)
   claim not @honors(id, lease)
+  claim identical(@positions, old @positions) and @differs_only_in(old self, id)
+  claim if succeeds {
+    (old @rosters).row(id) is some(before)
+      and @rosters.row(id) is some(after)
+      and after.follows_release(before, lease.partition)
+  } else {
+    identical(self, old self)
+  }
 
   var roster = @rosters.get(id) else fail Rejection.stale
   roster.edit_value(it => it.release(lease))
@@ -150,6 +238,18 @@ pub fn Groups.rewind(edit self, id: GroupId, targets: [Offset]) {
   claim if succeeds {
     every lease: Lease { not ((old self).honors(id, lease) and @honors(id, lease)) }
   }
+
+  // It's the same members that start over, and no other group is disturbed.
+  claim if succeeds {
+    match (old @rosters).row(id) {
+      some(before) => {
+        @rosters.row(id) is some(after) and after.follows_renewal(before)
+      }
+      none => @rosters.row(id) is none
+    }
+  }
+
+  claim @differs_only_in(old self, id)
 
   offsets = @offsets(id)
   rewound = List<Offset>.filled_by(offsets.size, i => min(offsets[i], targets[i]))

@@ -5,7 +5,7 @@ import ./fewest_moves { moves }
 import ./names { Name, Partition, PartitionCount }
 import ./rejection { Rejection }
 
-const max_members = 1_000
+pub const max_members = 1_000
 
 // Counts how often a partition has been assigned. A commit names the epoch that it was read in, so
 // that it's refused if the partition has been assigned again since, even to the same member.
