@@ -23,7 +23,44 @@ pub Topics is store.Tables
 
 pub fn Topics.new() -> Topics { Topics {} }
 
+pub spec fn Topics.record_at(self, topic: Name, partition: Partition, offset: Offset) -> Record? {
+  @records.row((topic, partition, offset))
+}
+
+// What the reads rely on. A new log is like this, and every change keeps it so.
+pub spec fn Topics.is_valid(self) -> Bool {
+  @has_no_gaps() and @is_in_time_order() and @keeps_keys_together()
+}
+
+spec fn Topics.has_no_gaps(self) -> Bool {
+  every topic: Name, partition: Partition, offset: Offset {
+    (@record_at(topic, partition, offset) is not none) == (offset < @end(topic, partition))
+  }
+}
+
+spec fn Topics.is_in_time_order(self) -> Bool {
+  every topic: Name, partition: Partition, offset: Offset {
+    if @record_at(topic, partition, offset) is some(record) {
+      @tails.row((topic, partition)) is some(tail)
+        and record.time <= tail.latest_time
+        and every earlier in 0..offset {
+          if @record_at(topic, partition, earlier) is some(other) { other.time <= record.time }
+        }
+    }
+  }
+}
+
+spec fn Topics.keeps_keys_together(self) -> Bool {
+  every topic: Name, partition: Partition, offset: Offset {
+    if @record_at(topic, partition, offset) is some(record) {
+      @partition_counts.row(topic) is some(count) and partition == partition_of(record.key, count)
+    }
+  }
+}
+
 pub fn Topics.create(edit self, topic: Name, partition_count: PartitionCount) {
+  claim if (old self).is_valid() { @is_valid() }
+
   if @partition_counts.has(topic) { fail Rejection.exists }
   if @partition_counts.size() >= max_topics { fail Rejection.too_many }
   @partition_counts.insert(topic, partition_count)
@@ -67,6 +104,18 @@ pub fn Topics.append(edit self, topic: Name, key: RecordKey, value: Value, now: 
     @records.row((topic, result.partition, result.offset)) is some(record)
       and record.key == key
       and record.value == value
+      and record.time >= now
+  }
+
+  claim if (old self).is_valid() { @is_valid() }
+
+  // It comes after every earlier record that has its key.
+  claim if succeeds and (old self).is_valid() {
+    every partition: Partition, offset: Offset {
+      if (old self).record_at(topic, partition, offset)?.key == key {
+        partition == result.partition and offset < result.offset
+      }
+    }
   }
 
   partition = partition_of(key, @partition_count(topic))
@@ -112,12 +161,45 @@ pub fn Topics.read(self, topic: Name, start: Place, edit budget: Budget) -> List
 
 // Returns, for each partition, the offset of its first record from that time on, or else its end.
 pub fn Topics.offsets_at(self, topic: Name, time: Moment) -> List<Offset> {
+  claim succeeds == (@partition_counts.row(topic) is not none)
+  claim if succeeds and @is_valid() {
+    @partition_counts.row(topic) == result.size and every partition in 0..result.size {
+      @divides_at(topic, partition, result[partition], time)
+    }
+  }
+
   List.filled_by(@partition_count(topic), partition => @offset_at(topic, partition, time))
 }
 
+// **Search.** The records before `boundary` are just those that are older than `time`.
+pub spec fn Topics.divides_at(
+  self,
+  topic: Name,
+  partition: Partition,
+  boundary: Offset,
+  time: Moment,
+) -> Bool {
+  boundary <= @end(topic, partition) and every offset: Offset {
+    if @record_at(topic, partition, offset) is some(record) {
+      (record.time < time) == (offset < boundary)
+    }
+  }
+}
+
 fn Topics.offset_at(self, topic: Name, partition: Partition, time: Moment) -> Offset {
+  claim if @is_valid() { @divides_at(topic, partition, result, time) }
+
   var low: Offset = 0, high = @end(topic, partition)
   while low < high {
+    invariant low <= high <= @end(topic, partition)
+    invariant if @is_valid() {
+      every offset: Offset {
+        if @record_at(topic, partition, offset) is some(record) {
+          (if offset < low { record.time < time }) and (if offset >= high { record.time >= time })
+        }
+      }
+    }
+
     middle = low + (high - low) / 2
     if @record(topic, partition, middle).time < time { low = middle + 1 } else { high = middle }
   }
