@@ -5,6 +5,7 @@ import ./balance { MemberId }
 import ./names { Name, Offset, Partition, PartitionCount }
 import ./rejection { Rejection }
 import ./roster { Lease, Roster }
+import ./topics { Topics }
 
 const max_groups_per_topic = 1_000
 
@@ -194,6 +195,11 @@ pub fn Groups.commit(edit self, id: GroupId, lease: Lease, offset: Offset, sent_
   }
 
   claim identical(@rosters, old @rosters)
+  claim if succeeds {
+    @positions.differs_only_at(old @positions, id)
+  } else {
+    identical(self, old self)
+  }
 
   roster = @rosters.get(id) else fail Rejection.stale
   if not roster.honors(lease) { fail Rejection.stale }
@@ -258,4 +264,43 @@ pub fn Groups.rewind(edit self, id: GroupId, targets: [Offset]) {
   var roster = @rosters.get(id) else return
   roster.edit_value(it => it.renew_leases())
   @rosters.put(id, roster)
+}
+
+// A group has a position for each of its topic's partitions, and if it has members, an owner too.
+pub spec fn Groups.has_partitions_of(self, log: Topics) -> Bool {
+  every id: GroupId {
+    match @positions.row(id) {
+      some(row) => log.size_of(id.0) == row.offsets.size
+        and (if @rosters.row(id) is some(roster) { roster.slots.size == row.offsets.size })
+      none => @rosters.row(id) is none
+    }
+  }
+}
+
+// No position is past its partition's end, where it would skip the records that are yet to come.
+pub spec fn Groups.is_within(self, log: Topics) -> Bool {
+  every id: GroupId, partition: Partition {
+    if @position(id, partition) is some(position) { position <= log.end(id.0, partition) }
+  }
+}
+
+// The same of just the positions that have moved since `before`, which is quick to check.
+pub fn Groups.moves_within(self, before: Groups, log: Topics) -> Bool {
+  @positions.all_changes(before.positions, (id, was, now) => {
+    row = now else return true
+    row.moves_within(was, id.0, log)
+  })
+}
+
+fn Positions.moves_within(self, before: Positions?, topic: Name, log: Topics) -> Bool {
+  claim result == every partition: Partition {
+    if @offsets.get(partition) is some(offset) {
+      before?.offsets.get(partition) == offset or offset <= log.end(topic, partition)
+    }
+  }
+
+  // No row is longer than this, but the store's proof needs a rule that can't panic on any row.
+  every partition, offset in @offsets.first_items(names.max_partitions) {
+    before?.offsets.get(partition) == offset or offset <= log.end(topic, partition)
+  }
 }

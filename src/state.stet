@@ -16,14 +16,21 @@ pub State is saved_state.Stored {
     kept_history = tx.keeps_rule("history is never rewritten", keeps_history)
     proved require kept_history
 
+    // What a member was sent is counted outside the store, so this one has to be checked. The
+    // claims in consumer.stet say why a commit passes it.
+    is_within_log = after.groups.moves_within(before.groups, after.topics)
+    tx.guard_rule("no position is past its partition's end", is_within_log)
+
     // This never runs. It's proved of every change that the program makes.
     if not tx.skips_proof {
-      proved require if before.is_valid() { after.is_valid() }
+      proved require if before.is_valid() and is_within_log { after.is_valid() }
     }
   }
 }
 
-pub spec fn State.is_valid(self) -> Bool { @topics.is_valid() }
+pub spec fn State.is_valid(self) -> Bool {
+  @topics.is_valid() and @groups.has_partitions_of(@topics) and @groups.is_within(@topics)
+}
 
 pub proof fn new_state_is_valid() { claim State {}.is_valid() }
 

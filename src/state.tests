@@ -5,6 +5,7 @@ import ./balance { MemberId }
 import ./consumer { Commit, Consumer }
 import ./groups { GroupId }
 import ./rejection { Rejection }
+import ./roster { Lease }
 import ./topics { Place }
 
 const group: GroupId = ("t", "g")
@@ -138,4 +139,23 @@ test "in any order of events, a partition has one owner, and no record is skippe
     shares = world.present.map(member => world.current.count(holding => holding.member == member))
     expect shares.all(a => shares.all(b => a - b <= 1))
   })
+}
+
+// Whether the store would save a commit that trusted a wrong count of what was sent.
+fn saves_position(offset: Size) -> Bool {
+  var world = World {}
+  world.state.topics.create("t", partition_count)
+  world.join()
+  place = world.state.topics.append("t", "k", "", Moment.epoch())
+
+  var after = copy world.state, tx = saved_state.fake_tx("", Moment.epoch())
+  lease = Lease { member: MemberId(0), partition: place.partition, epoch: 1 }
+  after.groups.commit(group, lease, offset, sent_up_to: offset)
+  saved_state.run_rules(world.state, after, edit tx)
+  tx.broken_rule is none
+}
+
+test "the store refuses a position that's past its partition's end" {
+  expect saves_position(1)
+  expect not saves_position(2)
 }

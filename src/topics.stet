@@ -23,6 +23,9 @@ pub Topics is store.Tables
 
 pub fn Topics.new() -> Topics { Topics {} }
 
+// The topic's number of partitions, if it exists.
+pub spec fn Topics.size_of(self, topic: Name) -> PartitionCount? { @partition_counts.row(topic) }
+
 pub spec fn Topics.record_at(self, topic: Name, partition: Partition, offset: Offset) -> Record? {
   @records.row((topic, partition, offset))
 }
@@ -59,6 +62,10 @@ spec fn Topics.keeps_keys_together(self) -> Bool {
 }
 
 pub fn Topics.create(edit self, topic: Name, partition_count: PartitionCount) {
+  claim if succeeds {
+    (old self).size_of(topic) is none and @size_of(topic) == partition_count
+  }
+
   claim if (old self).is_valid() { @is_valid() }
 
   if @partition_counts.has(topic) { fail Rejection.exists }
