@@ -277,6 +277,33 @@ pub spec fn Groups.has_partitions_of(self, log: Topics) -> Bool {
   }
 }
 
+// An epoch never goes back, and has one owner, so a lease that has ended stays ended. A member that
+// stays loses a partition only after it was asked to release it.
+pub spec fn Groups.hands_over_in_order(self, before: Groups) -> Bool {
+  every id: GroupId {
+    if before.rosters.row(id) is some(was) and @rosters.row(id) is some(now) {
+      was.slots.size == now.slots.size and every i, slot in was.slots {
+        now.slots[i].epoch >= slot.epoch
+          and if now.slots[i].owner != slot.owner {
+            now.slots[i].epoch > slot.epoch
+              and (slot.handover is not none or not now.members.has(slot.owner))
+          }
+      }
+    }
+  }
+}
+
+// A position goes forward only in a group that has members. It goes back, or is deleted, only if
+// the partition's lease ends too, so that no commit from before can undo that.
+pub spec fn Groups.moves_in_order(self, before: Groups) -> Bool {
+  every id: GroupId, lease: Lease {
+    spec was = before.position(id, lease.partition) else 0
+    spec now = @position(id, lease.partition) else 0
+    (if now > was { before.rosters.row(id) is not none })
+      and (if now < was { not (before.honors(id, lease) and @honors(id, lease)) })
+  }
+}
+
 // No position is past its partition's end, where it would skip the records that are yet to come.
 pub spec fn Groups.is_within(self, log: Topics) -> Bool {
   every id: GroupId, partition: Partition {

@@ -21,9 +21,11 @@ pub State is saved_state.Stored {
     is_within_log = after.groups.moves_within(before.groups, after.topics)
     tx.guard_rule("no position is past its partition's end", is_within_log)
 
-    // This never runs. It's proved of every change that the program makes.
+    // These never run. They're proved of every change that the program makes.
     if not tx.skips_proof {
       proved require if before.is_valid() and is_within_log { after.is_valid() }
+      proved require after.groups.hands_over_in_order(before.groups)
+      proved require after.groups.moves_in_order(before.groups)
     }
   }
 }
