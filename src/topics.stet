@@ -149,6 +149,23 @@ pub fn Budget.is_spent(self) -> Bool { @records == 0 or @bytes <= 0 }
 
 // Returns consecutive records from `start` on, as many as the budget allows.
 pub fn Topics.read(self, topic: Name, start: Place, edit budget: Budget) -> List<Record> {
+  claim succeeds
+    == (@size_of(topic) is some(count)
+      and start.partition < count
+      and start.offset <= @end(topic, start.partition))
+
+  // **Reads.** They're the log's own records, in order and with none left out.
+  claim if succeeds { @has_run(topic, start, result) }
+
+  // It keeps to the limit, and stops early only if the budget is spent.
+  claim if succeeds {
+    budget.records == old budget.records - result.size
+      and budget.bytes == old budget.bytes - result.sum(it => it.key.size + it.value.size)
+      and (start.offset + result.size == @end(topic, start.partition)
+        or budget.records == 0
+        or budget.bytes <= 0)
+  }
+
   if start.partition >= @partition_count(topic) { fail Rejection.missing }
   end = @end(topic, start.partition)
   if start.offset > end { fail Rejection.range }
@@ -156,6 +173,10 @@ pub fn Topics.read(self, topic: Name, start: Place, edit budget: Budget) -> List
   // A walk over the table would read ahead of the budget, which is slow when records are large.
   var found = List<Record>()
   for offset in start.offset..end {
+    invariant offset == start.offset + found.size and @has_run(topic, start, found)
+    invariant budget.records == old budget.records - found.size
+    invariant budget.bytes == old budget.bytes - found.sum(it => it.key.size + it.value.size)
+
     if budget.is_spent() { break }
     record = @record(topic, start.partition, offset)
     budget.records -= 1
@@ -164,6 +185,13 @@ pub fn Topics.read(self, topic: Name, start: Place, edit budget: Budget) -> List
   }
 
   found
+}
+
+// Whether these are the partition's records, one after another from `start` on.
+pub spec fn Topics.has_run(self, topic: Name, start: Place, records: [Record]) -> Bool {
+  start.offset + records.size <= @end(topic, start.partition) and every i, record in records {
+    @record_at(topic, start.partition, start.offset + i) == record
+  }
 }
 
 // Returns, for each partition, the offset of its first record from that time on, or else its end.
