@@ -4,7 +4,7 @@ import server/store
 import ./balance { MemberId }
 import ./names { Name, Offset, Partition, PartitionCount }
 import ./rejection { Rejection }
-import ./roster { Lease, Roster }
+import ./roster { Lease, Roster, Slot }
 import ./topics { Topics }
 
 const max_groups_per_topic = 1_000
@@ -40,6 +40,10 @@ pub spec fn Groups.honors(self, id: GroupId, lease: Lease) -> Bool {
 
 pub spec fn Groups.has_member(self, id: GroupId, member: MemberId) -> Bool {
   @rosters.row(id) is some(roster) and roster.members.has(member)
+}
+
+pub spec fn Groups.slot(self, id: GroupId, partition: Partition) -> Slot? {
+  (try @rosters.row(id)).slots.get(partition)
 }
 
 pub spec fn Groups.position(self, id: GroupId, partition: Int) -> Int? {

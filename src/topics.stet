@@ -141,7 +141,7 @@ fn Topics.record(self, topic: Name, partition: Partition, offset: Offset) -> Rec
 
 // How much more fits in one reply. The record that uses up the bytes is still sent, so that a large
 // one can't block its partition.
-pub type Budget { records: RecordLimit, bytes: Int = 1 << 20 }
+pub type Budget { pub readonly records: RecordLimit, pub readonly bytes: Int = 1 << 20 }
 
 pub fn Budget.new(records: RecordLimit) -> Budget { Budget { records } }
 
