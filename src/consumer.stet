@@ -181,12 +181,53 @@ fn Consumer.read(
 
 // Whether a poll would return anything, or fail.
 pub fn Consumer.has_news(self, state: State, limit: RecordLimit) -> Bool {
+  // A poll never goes on waiting while the member is due something, or is out of its group.
+  claim if not result and state.is_valid() and @is_within(state.topics) {
+    state.groups.has_member(@group, @member) and every partition: Partition {
+      @has_heard(self, state.groups, partition, [])
+        and if limit > 0 and @may_read(state.groups, partition) {
+          @next(partition) == state.topics.end(@group.0, partition)
+        }
+    }
+  }
+
   var trial = copy self
   events = trial.poll(state, min(limit, 1)) catch _ { return true }
   not events.is_empty()
 }
 
 pub fn Consumer.commit(self, edit state: State, commit: Commit) {
+  // **Commits.** The owner can commit just as far as it has been sent, and nobody else can at all.
+  claim succeeds == @may_commit((old state).groups, commit)
+  claim identical(state.topics, (old state).topics)
+  claim if fails { identical(state, old state) }
+  claim state.groups.differs_only_in((old state).groups, @group)
+  claim if succeeds {
+    every partition: Partition {
+      state.groups.position(@group, partition)
+        == if partition == commit.place.partition {
+          some(commit.place.offset)
+        } else {
+          (old state).groups.position(@group, partition)
+        }
+    }
+  }
+
+  // A lease ends if and only if its own holder releases it.
+  claim if succeeds {
+    every lease: Lease {
+      if (old state).groups.honors(@group, lease) {
+        state.groups.honors(@group, lease)
+          != (commit.releases and lease.partition == commit.place.partition)
+      }
+    }
+  }
+
+  // So the store's check of positions never has to refuse a commit.
+  claim if (old state).is_valid() and @is_within(state.topics) {
+    state.groups.is_within(state.topics)
+  }
+
   Place { partition, offset } = commit.place
   cursor = @cursors.get(partition) else fail Rejection.stale
   if cursor.epoch != commit.epoch { fail Rejection.stale }
@@ -253,6 +294,13 @@ spec fn Consumer.holds(self, groups: Groups, partition: Partition) -> Bool {
 
 spec fn Consumer.knows_to_release(self, groups: Groups, partition: Partition) -> Bool {
   @holds(groups, partition) and @cursors.get(partition)?.is_revoked == true
+}
+
+spec fn Consumer.may_commit(self, groups: Groups, commit: Commit) -> Bool {
+  Place { partition, offset } = commit.place
+  cursor = @cursors.get(partition) else return false
+  position = groups.position(@group, partition) else return false
+  @holds(groups, partition) and commit.epoch == cursor.epoch and position <= offset <= cursor.next
 }
 
 // Its next record follows the last that it was sent, or in a new epoch, is at the group's position.

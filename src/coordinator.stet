@@ -22,6 +22,9 @@ pub type Doorman { last_member: Int = 0, departures: List<(GroupId, MemberId)> =
 pub fn Doorman.new() -> Doorman { Doorman {} }
 
 pub fn Doorman.next_member(edit self) -> MemberId {
+  // No id is given twice, which is what keeps a lease ended once its group's epochs start again.
+  claim Int(result) == @last_member and @last_member > old @last_member
+
   @last_member += 1
   MemberId(@last_member)
 }

@@ -8,9 +8,15 @@ import tasks
 import server/listener
 import server/saved_state
 import server/saved_state_disk
+import ./consumer { Consumer }
 import ./coordinator { Door, Doorman, Timeouts }
+import ./groups { Groups }
 import ./state { database }
 import ./talk
+
+// No request can move a position forward or release a partition without `Consumer.commit`'s checks.
+claim never uses Groups.commit except [Consumer.commit]
+claim never uses Groups.release except [Consumer.commit]
 
 data Options is cli.Cli {
   listen: net.Address,                    // where clients connect

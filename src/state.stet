@@ -24,6 +24,7 @@ pub State is saved_state.Stored {
     // These never run. They're proved of every change that the program makes.
     if not tx.skips_proof {
       proved require if before.is_valid() and is_within_log { after.is_valid() }
+      proved require after.topics.is_no_shorter_than(before.topics)
       proved require after.groups.hands_over_in_order(before.groups)
       proved require after.groups.moves_in_order(before.groups)
     }

@@ -247,3 +247,8 @@ pub fn Topics.keeps_history_of(self, before: Topics) -> Bool {
   @records.all_old_rows(before.records, _ => false)
     and @partition_counts.all_old_rows(before.partition_counts, _ => false)
 }
+
+// So what a member was sent is still within the log, however long ago that was.
+pub spec fn Topics.is_no_shorter_than(self, before: Topics) -> Bool {
+  every topic: Name, partition: Partition { @end(topic, partition) >= before.end(topic, partition) }
+}
