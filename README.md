@@ -5,7 +5,7 @@ A TCP log server. Producers append keyed records to a topic's partitions, and co
     stet build
     tmp/main --listen 127.0.0.1:7000 --data data
 
-`--session-timeout` is how long a member may be silent, and is 15s by default. There's no sign-in or TLS, so listen only where you trust every client.
+`--session-timeout` is how long a member may be silent, not counting the time that its polls wait, and is 15s by default. There's no sign-in or TLS, so listen only where you trust every client.
 
 ## A first session
 Connect with any line-based client, such as `nc 127.0.0.1 7000`. What you type is marked `>`. Once you've joined, send a line at least every 15 seconds.
@@ -51,7 +51,7 @@ A request is one line of UTF-8, with single spaces between its words. Replies co
 | `RECORD partition offset time key value` | Handles it, and commits when it likes. |
 | `REVOKE partition epoch` | Finishes with what it was sent from that partition, and sends `RELEASE`. |
 
-A member is dropped if it's silent for the session timeout, and `POLL 0 0` will do as a heartbeat. It's also evicted if it hasn't released a partition two session timeouts after the server decided to move it. The next owner starts from the last commit, so a record may be handled twice.
+A member is dropped if it's silent for the session timeout, and `POLL 0 0` will do as a heartbeat. The time that a poll waits doesn't count as silence, which starts with the poll's reply. So a member that hangs in a poll can keep its partitions for the rest of that wait, up to 10 seconds, and then the session timeout. A request to release ends the wait at once. A member is also evicted if it hasn't released a partition two session timeouts after the server decided to move it. The next owner starts from the last commit, so a record may be handled twice.
 
 Appends that you send without waiting share a sync of the disk. Keep reading the replies as you send. If the connection ends, send again in order from the first append that had no `OK`, which may store some records twice.
 

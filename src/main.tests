@@ -220,6 +220,47 @@ test "a member that goes silent is dropped after the session timeout, and one th
   })
 }
 
+// Starts a server whose session timeout is a second. Ann owns both of t's partitions, and knows it.
+fn with_short_timeout(scene: fn()) {
+  scenarios.run(main, settings: scenes.arguments + ["--session-timeout", "1s"], () => {
+    expect ask("ann", "CREATE t 2\nJOIN t g ann\nPOLL 0 0")
+      == "OK\nOK 1 1000\nOK 2\nASSIGN 0 1 0\nASSIGN 1 1 0"
+    scene()
+  })
+}
+
+// Ann still has her partitions a little before that much time has passed, and not a little after.
+fn expect_ann_dropped_after(time: Duration) {
+  wait(time - 300ms)
+  expect ask("admin", "LAG t g") == "OK 2\n0 0 0 0 ann#1\n1 0 0 0 ann#1"
+  wait(300ms)
+  expect ask("admin", "LAG t g") == "OK 2\n0 0 0 0 -\n1 0 0 0 -"
+}
+
+test "a member that hangs in a poll is dropped a session timeout after the poll's wait is up" {
+  with_short_timeout(() => {
+    _ = write_bytes("ann", "POLL 9 10000\n", 1ms)
+    expect_ann_dropped_after(11s)
+  })
+}
+
+test "a member that hangs partway through a line is dropped after the session timeout" {
+  with_short_timeout(() => {
+    _ = write_bytes("ann", "POLL 9 100", 1ms)
+    expect_ann_dropped_after(1s)
+  })
+}
+
+test "a member that hangs in a poll holds up a newcomer for only a session timeout" {
+  with_short_timeout(() => {
+    _ = write_bytes("ann", "POLL 9 10000\n", 1ms)
+    since = checkpoint()
+    join("bob")
+    expect ask("bob", "POLL 9 9000") == "OK 2\nASSIGN 0 2 0\nASSIGN 1 2 0"
+    expect 1000 <= checkpoint().at - since.at < 1300
+  })
+}
+
 test "a member that stops reading its replies is dropped too" {
   with_records(() => {
     join("ann")
@@ -394,6 +435,18 @@ test "an owner that ignores a request to release is evicted, and its commits are
     expect ask("ann", "COMMIT 0 1 2\nRELEASE 1 1 1") == "ERR stale\nERR stale"
     expect ask_last("ann", "POLL 9 0") == "ERR evicted"
     expect notices("bob") == "OK 0"
+  })
+}
+
+test "a late owner is evicted after two session timeouts, which ends its waiting poll" {
+  with_short_timeout(() => {
+    since = checkpoint()
+    join("bob")
+    close("bob")  // The request to release stands, so the group is left with nobody.
+    expect notices("ann") == "OK 1\nREVOKE 1 1"
+    expect ask_last("ann", "POLL 9 9000") == "ERR evicted"
+    expect 2000 <= checkpoint().at - since.at < 2700
+    expect ask("admin", "GROUPS t") == "OK 1\ng 0 0 empty"
   })
 }
 
