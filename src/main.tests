@@ -3,6 +3,7 @@ import tasks
 import server/scenarios {
   checkpoint, close, power_loss, send_sigterm, set_disk_fault, start, wait, write_bytes,
 }
+import ./model { Model }
 import ./scenes { ask, ask_last, ask_untimed }
 
 with scenarios
@@ -557,5 +558,17 @@ test "a group can be forgotten once it has no members, and then starts afresh" {
 
     join("bob")
     expect notices("bob") == "OK 2\nASSIGN 0 1 0\nASSIGN 1 1 0"
+  })
+}
+
+// ## Everything at once
+
+test "over the protocol, any order of requests and power failures agrees with a model" (seed: u64) {
+  set_time_limit(120s)
+  scenarios.run(main, settings: scenes.arguments + ["--session-timeout", "1h"], () => {
+    var model = Model(seed)
+    for _ in 0..60 { model.take_step() }
+
+    model.expect_to_settle()
   })
 }
