@@ -561,6 +561,86 @@ test "a group can be forgotten once it has no members, and then starts afresh" {
   })
 }
 
+// ## A failing disk
+
+test "members of several groups that leave while the disk is busy are all removed" {
+  with_records(() => {
+    for name in ["ann", "bob", "cy"] { join(name) }
+    for name in ["di", "ed"] { expect ask(name, "JOIN t h {name}").starts_with("OK ") }
+
+    set_disk_fault(:slow(1s))
+    _ = write_bytes("producer", "APPEND t a 4\n", 1ms)
+    simulate(only: [], () => {
+      _ = tasks.map(["ann", "bob", "di", "ed"], name => close(name))
+    })
+
+    wait(5s)
+    expect ask("admin", "GROUPS t") == "OK 2\ng 4 1 settled\nh 4 0 empty"
+  })
+}
+
+test "a member that leaves while syncs fail is removed once the disk works again" {
+  with_records(() => {
+    join("ann")
+    join("bob")
+    set_disk_fault(:error)
+    expect ask_last("producer", "APPEND t a 4") == "ERR unsure"
+    close("ann")
+    wait(3s)
+
+    set_disk_fault(:ok)
+    wait(3s)
+    expect notices("bob") == "OK 2\nASSIGN 0 2 0\nASSIGN 1 2 0"
+  })
+}
+
+test "a late owner whose time is up while syncs fail is evicted once the disk works again" {
+  with_short_timeout(() => {
+    join("bob")
+    set_disk_fault(:error)
+    expect ask_last("producer", "APPEND t a 4") == "ERR unsure"
+    expect notices("ann") == "OK 1\nREVOKE 1 1"
+    _ = tasks.all(
+      () => { expect ask_last("ann", "POLL 0 9000") == "ERR evicted" },
+      () => {
+        expect ask("bob", "POLL 0 9000") == "OK 2\nASSIGN 0 2 0\nASSIGN 1 2 0"
+      },
+      () => {
+        wait(3s)
+        set_disk_fault(:ok)
+      },
+    )
+  })
+}
+
+test "whatever fails, a join leaves no member behind once its connection has ended" {
+  with_records(() => {
+    _ = simulate(() => ask("ann", "JOIN t g ann"))
+    close("ann")
+    wait(5s)
+
+    join("bob")
+    expect notices("bob") == "OK 2\nASSIGN 0 1 0\nASSIGN 1 1 0"
+  })
+}
+
+// Positions are saved and leases aren't, so a failure mustn't keep one half of a rewind.
+test "whatever fails, a confirmed rewind is kept, and no earlier commit undoes a saved one" {
+  with_records(() => {
+    _ = read_past_a_later_record()
+    reply = simulate(() => ask("operator", "REWIND t g 1970-01-01T00:00:00Z"))
+    wait(3s)
+    lag = ask("before", "GROUPS t")
+    was_saved = lag.starts_with("OK 1\ng 4 ")
+    expect was_saved or (lag.starts_with("OK 1\ng 0 ") and not reply.starts_with("OK"))
+    _ = ask("ann", "COMMIT 0 1 3")
+
+    power_loss()
+    start([])
+    expect ask("after", "GROUPS t") == "OK 1\ng {if was_saved { 4 } else { 0 }} 0 empty"
+  })
+}
+
 // ## Everything at once
 
 test "over the protocol, any order of requests and power failures agrees with a model" (seed: u64) {
