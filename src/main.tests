@@ -41,6 +41,20 @@ test "a bad line closes the connection, and the lines after it aren't run" {
   })
 }
 
+test "a line that's too long is refused" {
+  with_server(() => {
+    expect ask_last("stranger", "APPEND t k " + "x".repeat(600_000)) == "ERR bad"
+  })
+}
+
+test "a connection that isn't a member is closed after five idle minutes" {
+  with_server(() => {
+    expect ask("admin", "TOPICS") == "OK 0"
+    expect not write_bytes("admin", "", 299s).is_closed()
+    expect write_bytes("admin", "", 2s).is_closed()
+  })
+}
+
 test "a shutdown doesn't wait for an idle client" {
   with_server(() => {
     expect ask("admin", "TOPICS") == "OK 0"
