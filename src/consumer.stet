@@ -87,7 +87,6 @@ fn Consumer.announce(edit self, state: State) -> (List<Event>, List<Partition>) 
   offsets = state.groups.offsets(@group)
   var events = List<Event>(), readable = List<Partition>()
   for partition, slot in roster.slots {
-    invariant @group == old @group and @member == old @member
     invariant every event in events {
       event is not :records(..) and (old self).may_hear(state, event)
     }

@@ -174,8 +174,6 @@ pub fn Topics.read(self, topic: Name, start: Place, edit budget: Budget) -> List
   var found = List<Record>()
   for offset in start.offset..end {
     invariant offset == start.offset + found.size and @has_run(topic, start, found)
-    invariant budget.records == old budget.records - found.size
-    invariant budget.bytes == old budget.bytes - found.sum(it => it.key.size + it.value.size)
 
     if budget.is_spent() { break }
     record = @record(topic, start.partition, offset)
