@@ -70,20 +70,29 @@ The server closes the connection after `bad`, `evicted`, `unavailable`, `unsure`
 **Limits.** A name is 1 to 64 letters, digits, dots, dashes or underscores. A key is 1 to 1,024 bytes, all above the space character, and a value is up to 512 KiB with no CR or LF. There may be 1,000 topics, each with 256 partitions and 1,000 groups, and a group may have 1,000 members. A reply has at most 10,000 records, and stops after about a megabyte of them. A poll waits 10 seconds at most.
 
 ## How sure it is
-**Proved,** of the functions that make these decisions, for every call that returns:
-- Two members never both own a partition. A join or a departure takes nothing from a member that stays.
-- Once a group has settled, every partition belongs to a member, and shares differ by at most one.
-- At each join or departure, no balanced plan would move fewer partitions from their current owners.
-- A commit is accepted exactly when it's from the current owner in the current epoch, and lies between the group's position and what that member is said to have been sent. It changes no other position. Counting what was sent is only tested.
-- A rewind never moves a position forward, and ends every epoch, so an earlier commit can't undo it. Finding the records for a time is only tested.
-- A record goes at the end of a partition that depends only on its key and the number of partitions. Reading records back in order is only tested.
+**Proved of every change to the store,** whichever request or background job makes it (src/state.stet):
+- No saved record is changed or removed, and no topic's number of partitions changes.
+- A partition's records have no gaps, and their times never go back. All of a key's records are in one partition.
+- While a group has members, an epoch never goes back, and each new owner gets a later one. A member that stays loses a partition only after the server has decided to ask for it.
+- A position goes forward only in a group that has members. If it goes back, the partition's epoch ends in the same change.
 
-**Checked on every write:** no saved record is changed or removed, and no topic's number of partitions changes.
+**Proved of the functions that make these decisions,** for every call that returns:
+- *Owners.* Two members never both own a partition. Once a group has settled, every partition belongs to a member, and shares differ by at most one.
+- *Joins and departures.* A join adds just that member, and only a quota can refuse it. A departure removes just those who left, and an eviction just those who are late. None of them takes a partition from a member that stays, moves a position or touches another group.
+- *Moves.* At each of those, no balanced plan would move fewer partitions from their current owners. An owner is asked to release only what has to move, and its deadline is never put off.
+- *Polls.* A member hears only of partitions that it owns, and gets each `ASSIGN` and `REVOKE` that it's due. `ASSIGN` gives the group's position, and the log's own records follow from there, with no gap or repeat in that epoch. A poll keeps to its limit, and unless that's 0, returns a record if the member may read one.
+- *Commits.* A commit or release is accepted exactly when it's from the current owner in the current epoch, and lies between the group's position and the end of what that member's polls returned. It changes no other position, and ends no other lease. No request commits or releases by another way.
+- *Rewinds.* The search finds each partition's first record from that time on. A rewind moves each position back to there, and never forward. It ends every epoch in the group, so an earlier commit can't undo it, and touches no other group.
+- *Records.* An append goes after every earlier record with its key. A read returns the log's own records in order, with none left out.
 
-**Only tested:** everything else. That includes the protocol, that each request reaches the right function, what a poll returns, the timeouts, the lag reports, and that confirmed appends and commits survive crashes and power failures.
+**Checked on every write:** no position is past its partition's end. A commit is proved to pass that check if its member has been sent nothing past the end, which each poll is proved to keep true.
+
+**Where the proofs stop.** They take the store's tables on trust. The order and gaps of records are proved from an empty data folder on, and nothing checks what's already in one. The claims about polls and commits are about one call each, so it's only tested that a connection keeps its place from one call to the next, and sends the client what a poll returned. Nothing proves that a group ever settles. The claims take the partition that a key goes to from the code, and it's only tested that that's the CRC-32.
+
+**Only tested:** everything else. That includes the protocol and its limits, that each request reaches the right function with the right arguments, the timeouts, that a departure is noticed, that partitions take turns, the lag reports, and that confirmed appends, commits and rewinds survive crashes and power failures. Two models check the rules over random steps, one of them through the protocol. No test covers the reserve that lets commits and rewinds through when the disk is nearly full.
 
 ## Where things are
-- **topics** has the log, and **groups** has each group's positions and roster. Both are in the one store, **state**.
+- **topics** has the log, and **groups** has each group's positions and roster. Both are in the one store, **state**, which has the rules for every change.
 - **balance** plans who should own what, **fewest_moves** proves that plan the shortest, and **roster** hands partitions over.
 - **consumer** works out what a member is due, and **lag** makes the operators' reports.
 - **talk**, **protocol** and **member** serve a connection, and **coordinator** removes members in the background.

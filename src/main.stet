@@ -14,7 +14,7 @@ import ./groups { Groups }
 import ./state { database }
 import ./talk
 
-// No request can move a position forward or release a partition without `Consumer.commit`'s checks.
+// No request can commit or release without `Consumer.commit`'s checks.
 claim never uses Groups.commit except [Consumer.commit]
 claim never uses Groups.release except [Consumer.commit]
 
