@@ -4,7 +4,7 @@ import server/scenarios {
   checkpoint, close, power_loss, send_sigterm, set_disk_fault, start, wait, write_bytes,
 }
 import ./model { Model }
-import ./scenes { ask, ask_last, ask_untimed }
+import ./scenes { ask, ask_all, ask_last, ask_untimed }
 
 with scenarios
 
@@ -473,6 +473,17 @@ test "an owner that releases in time stays in the group" {
       if second == 20 { expect ask("ann", "RELEASE 1 1 0") == "OK" }
       for name in ["ann", "bob"] { expect ask(name, "POLL 0 400").starts_with("OK ") }
     }
+  })
+}
+
+test "an owner that sends all of its releases at once isn't evicted for the time the disk takes" {
+  scenarios.run(main, settings: scenes.arguments + ["--session-timeout", "1s"], () => {
+    expect ask("ann", "CREATE t 256\nJOIN t g ann\nPOLL 0 0").count("ASSIGN") == 256
+    set_disk_fault(:slow(20ms))
+    join("bob")
+    releases = notices("ann").lines()[1..].map(line => "RELEASE {line.trim_prefix("REVOKE ")} 0")
+    expect ask_all("ann", releases) == List<Text>.filled(128, "OK")
+    expect ask("admin", "GROUPS t") == "OK 1\ng 0 2 settled"
   })
 }
 

@@ -1,5 +1,5 @@
 // Helpers for the tests that run the real main on a simulated network, disk and clock.
-import server/scenarios { write_bytes }
+import server/scenarios { write_bytes, write_bytes_until }
 
 pub const arguments: List<Str> = ["--listen", "127.0.0.1:8090"]
 
@@ -7,6 +7,16 @@ pub const arguments: List<Str> = ["--listen", "127.0.0.1:8090"]
 // newline, or "" if there was none.
 pub fn ask(connection: Str, request: Str) -> Text {
   write_bytes(connection, "{request}\n", 10s).bytes().utf8_lossy().trim_suffix("\n")
+}
+
+// Sends the requests without waiting in between, and returns the one-line reply to each.
+pub fn ask_all(connection: Str, requests: [Text]) -> List<Text> {
+  if requests.is_empty() { return [] }
+  reply = write_bytes_until(connection, "{requests.join("\n")}\n", 5m, it => {
+    it.bytes().count(byte => byte == '\n') >= requests.size
+  })
+
+  reply.bytes().utf8_lossy().lines().map(line => "{line}")
 }
 
 // Like `ask`, but leaves the times out of any records, since they depend on how long a scene takes.
