@@ -1,4 +1,5 @@
 // These tests run the real main on a simulated network, disk and clock.
+import random
 import tasks
 import server/scenarios {
   checkpoint, close, power_loss, send_sigterm, set_disk_fault, start, wait, write_bytes,
@@ -484,6 +485,56 @@ test "an owner that sends all of its releases at once isn't evicted for the time
     releases = notices("ann").lines()[1..].map(line => "RELEASE {line.trim_prefix("REVOKE ")} 0")
     expect ask_all("ann", releases) == List<Text>.filled(128, "OK")
     expect ask("admin", "GROUPS t") == "OK 1\ng 0 2 settled"
+  })
+}
+
+// Answers each poll at once, with a commit for each record and a release for each request, until
+// `end`. All of those have to be accepted.
+fn obey(name: Str, end: MonotonicTime) {
+  join(name)
+  var epochs = Map<Text, Text>(), positions = Map<Text, Int>()
+  while Clock.monotonic() < end {
+    var requests = List<Text>()
+    for line in ask(name, "POLL 10000 5000").lines() {
+      match line.words().list() {
+        ["ASSIGN", partition, epoch, offset] => {
+          epochs[partition] = epoch
+          positions[partition] = offset.to_int() else panic("an offset is a number")
+        }
+        ["REVOKE", partition, epoch] =>
+          requests.push("RELEASE {partition} {epoch} {positions[partition]}")
+        ["RECORD", partition, ..] => {
+          positions[partition] += 1
+          requests.push("COMMIT {partition} {epochs[partition]} {positions[partition]}")
+        }
+        else => { expect line.starts_with("OK ") }
+      }
+    }
+
+    expect ask_all(name, requests) == List<Text>.filled(requests.size, "OK")
+  }
+}
+
+test "at any size and on a slow disk, members that answer at once all stay, settle and catch up" (
+  seed: u64,
+) {
+  set_time_limit(120s)
+  var rng = random.new(seed)
+  (partition_count, record_count) = (1 + rng.below(256), rng.below(300))
+  arrivals = List.filled_by(2 + rng.below(3), _ => Duration.from_ms(rng.below(5000)))
+  sync_time = Duration.from_ms(1 + rng.below(1000))
+  with_server(() => {
+    expect ask("producer", "CREATE t {partition_count}") == "OK"
+    _ = ask_all("producer", List.filled_by(record_count, i => "APPEND t k{i} v"))
+
+    set_disk_fault(:slow(sync_time))
+    end = Clock.monotonic() + 40s
+    _ = tasks.map_index(arrivals.size, i => {
+      wait(arrivals[i])
+      obey("m{i}", end)
+    })
+
+    expect ask("admin", "GROUPS t") == "OK 1\ng 0 {arrivals.size} settled"
   })
 }
 
