@@ -55,6 +55,8 @@ A member is dropped if it's silent for the session timeout, and `POLL 0 0` will 
 
 Appends that you send without waiting share a sync of the disk. Keep reading the replies as you send. If the connection ends, send again in order from the first append that had no `OK`, which may store some records twice.
 
+Commits and releases that you send without waiting share a sync too, and each gets its own reply. So send all of a poll's releases together. If you wait for each `OK` before you send the next, every sync counts toward your deadline.
+
 | `ERR` | Meaning |
 |-|-|
 | `bad` | The line isn't a well-formed request. |
@@ -63,7 +65,7 @@ Appends that you send without waiting share a sync of the disk. Keep reading the
 | `stale` | You don't own that partition in that epoch. Poll to find out what you do own. |
 | `range` | A read starts past the end, or a commit goes back or past what you were sent. |
 | `too_many` | A quota is used up. |
-| `unavailable`, `unsure` | The server is out of room, or its disk failed. After `unsure`, the request may have taken effect. |
+| `unavailable`, `unsure` | The server is out of room, or its disk failed. After `unsure`, the request may have taken effect, and so may those that shared its sync. |
 
 The server closes the connection after `bad`, `evicted`, `unavailable`, `unsure` and any refused append, so that later appends can't overtake it.
 

@@ -195,12 +195,34 @@ pub fn Consumer.has_news(self, state: State, limit: RecordLimit) -> Bool {
   not events.is_empty()
 }
 
+// Makes the commits in order, and returns for each one why it was refused, if it was.
+pub fn Consumer.commit_each(self, edit state: State, commits: [Commit]) -> List<Rejection?> {
+  claim result.size == commits.size
+  claim identical(state.topics, (old state).topics)
+  claim state.groups.follows_commits((old state).groups, @group)
+
+  var refusals = List<Rejection?>()
+  for done, commit in commits {
+    invariant refusals.size == done and identical(state.topics, (old state).topics)
+    invariant state.groups.follows_commits((old state).groups, @group)
+
+    @commit(edit state, commit) catch reason {
+      refusals.push(reason)
+      continue
+    }
+
+    refusals.push(none)
+  }
+
+  refusals
+}
+
 pub fn Consumer.commit(self, edit state: State, commit: Commit) {
   // **Commits.** The owner can commit just as far as it has been sent, and nobody else can at all.
   claim succeeds == @may_commit((old state).groups, commit)
   claim identical(state.topics, (old state).topics)
   claim if fails { identical(state, old state) }
-  claim state.groups.differs_only_in((old state).groups, @group)
+  claim state.groups.follows_commits((old state).groups, @group)
   claim if succeeds {
     every partition: Partition {
       state.groups.position(@group, partition)

@@ -231,6 +231,20 @@ pub fn Groups.release(edit self, id: GroupId, lease: Lease) {
   @rosters.put(id, roster)
 }
 
+// What any number of commits and releases may do to a group. No other group has changed.
+pub spec fn Groups.follows_commits(self, before: Groups, id: GroupId) -> Bool {
+  @differs_only_in(before, id)
+    and @positions.differs_only_at(before.positions, id)
+    and @positions.row(id)?.offsets.size == before.positions.row(id)?.offsets.size
+    and (every partition: Partition {
+      (@position(id, partition) else 0) >= (before.position(id, partition) else 0)
+    })
+    and match before.rosters.row(id) {
+      some(was) => { @rosters.row(id) is some(now) and now.follows_releases(was) }
+      none => @rosters.row(id) is none and @positions.row(id) == before.positions.row(id)
+    }
+}
+
 // Moves each position back to its target, unless it's already before that. It ends every lease, or
 // a commit that's on its way would undo the rewind.
 pub fn Groups.rewind(edit self, id: GroupId, targets: [Offset]) {

@@ -343,6 +343,35 @@ test "a partition that's released unasked comes back, to be read again from the 
   })
 }
 
+test "commits that arrive together share a sync, and each is accepted or refused in its turn" {
+  with_records(() => {
+    expect ask("ann", "COMMIT 0 1 0\nCOMMIT 0 1 0") == "ERR not_joined\nERR not_joined"
+    join("ann")
+    _ = ask("ann", "POLL 9 0")
+    join("bob")
+    set_disk_fault(:slow(1s))
+    since = checkpoint()
+    expect ask("ann", "COMMIT 0 1 2\nCOMMIT 0 1 1\r\nRELEASE 1 1 0\nCOMMIT 1 1 1\nLAG t g")
+      == "OK\nERR range\nOK\nERR stale\nOK 2\n0 2 2 0 ann#1\n1 0 1 1 bob#2"
+    expect checkpoint().at - since.at < 2000
+    expect ask_last("ann", "COMMIT 0 1 2\nCOMMIT 0\nCOMMIT 0 1 2") == "OK\nERR bad"
+  })
+}
+
+test "whatever fails, commits that arrive together are kept if they were confirmed" {
+  with_records(() => {
+    join("ann")
+    _ = ask("ann", "POLL 9 0")
+    reply = simulate(() => ask("ann", "COMMIT 0 1 2\nCOMMIT 0 1 3\nRELEASE 1 1 1"))
+
+    power_loss()
+    start([])
+    lag = ask("admin", "GROUPS t")
+    was_saved = lag == "OK 1\ng 0 0 empty"
+    expect was_saved or (lag == "OK 1\ng 3 0 empty" and not reply.contains("OK"))
+  })
+}
+
 test "whatever fails, a confirmed commit is kept, and a restart leaves no members behind" {
   with_records(() => {
     join("ann")

@@ -7,6 +7,7 @@ import ./coordinator { Seat, Timeouts }
 import ./groups { GroupId }
 import ./names { Name, RecordLimit }
 import ./protocol
+import ./rejection { Rejection }
 import ./state { database }
 
 pub unique type Member { seat: Seat, consumer: Consumer }
@@ -54,10 +55,10 @@ pub fn Member.poll(
   }
 }
 
-// The lease is checked in the change that saves the position, so nobody can take over in between.
-pub fn Member.commit(self, commit: Commit) {
+// A lease is checked in the change that saves the position, so nobody can take over in between.
+pub fn Member.commit_each(self, commits: [Commit]) -> List<Rejection?> {
   database.change(rules.no_caller(), (state, tx) => {
     tx.allow_when_full()  // Consumers have to be able to catch up with a log that's full.
-    @consumer.commit(edit state, commit)
+    @consumer.commit_each(edit state, commits)
   })
 }

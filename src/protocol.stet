@@ -117,3 +117,7 @@ pub fn listing(lines: [Text]) -> Text {
 }
 
 pub fn refusal(reason: Rejection) -> Text { "ERR {reason.name}\n" }
+
+pub fn commit_replies(refusals: [Rejection?]) -> Text {
+  refusals.map(it => if it is some(reason) { refusal(reason) } else { "OK\n" }).join("")
+}

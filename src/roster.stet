@@ -230,6 +230,18 @@ pub spec fn Roster.follows_release(self, before: Roster, partition: Partition) -
     }
 }
 
+// The same after any number of releases.
+pub spec fn Roster.follows_releases(self, before: Roster) -> Bool {
+  identical(@members, before.members)
+    and @slots.size == before.slots.size
+    and every i, was in before.slots {
+      @slots[i] == was
+        or (@slots[i].owner == was.next_owner()
+          and @slots[i].handover is none
+          and @slots[i].epoch > was.epoch)
+    }
+}
+
 // Assigns each partition to its owner again, which makes the owner start over from the group's
 // position. A handover that's under way goes on.
 pub fn Roster.renew_leases(edit self) {

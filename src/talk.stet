@@ -5,6 +5,7 @@ import net
 import server/listener
 import server/rules
 import server/store
+import ./consumer { Commit }
 import ./coordinator { Timeouts }
 import ./groups { GroupId }
 import ./lag
@@ -15,7 +16,7 @@ import ./rejection { Rejection }
 import ./state { database }
 import ./topics { Budget }
 
-const max_appends_per_change = 1_000
+const max_requests_per_change = 1_000
 
 pub const options: listener.Options = listener.Options {
   idle_timeout: 5m,
@@ -87,9 +88,9 @@ fn Session.respond(edit self, edit connection: listener.Connection, request: Req
     :join(group, name) => @join(edit connection, group, name)
     :poll(limit, wait) =>
       protocol.listing(protocol.event_lines(@joined().poll(edit connection, limit, wait)))
-    :commit(commit) => {
-      @joined().commit(commit)
-      "OK\n"
+    :commit(first) => {
+      edit joined = @joined()
+      protocol.commit_replies(joined.commit_each(gather_commits(edit connection, first)))
     }
     :groups(topic) => protocol.listing(lag.of_topic(database.state(), topic))
     :lag(group) => protocol.listing(lag.of_group(database.state(), group))
@@ -121,20 +122,36 @@ fn Session.joined(edit self) -> edit Member fails Rejection {
   joined
 }
 
-// Returns `first`, and the appends that have already arrived behind it, so that they can share one
-// sync of the disk. It stops at any line that would be refused, which then gets its own reply.
-fn gather_appends(edit connection: listener.Connection, take first: Append) -> List<Append> {
-  state = database.state()
-  var appends: List<Append> = [first]
-  while appends.size < max_appends_per_change and connection.buffered().find('\n') is some(end) {
+// Returns `first`, and the requests that have already arrived behind it, so that they can share one
+// sync of the disk. It stops at the first line that `select` doesn't want.
+fn gather<T: Owned>(
+  edit connection: listener.Connection,
+  take first: T,
+  select: fn(Request) -> T?,
+) -> List<T> {
+  var batch: List<T> = [first]
+  while batch.size < max_requests_per_change and connection.buffered().find('\n') is some(end) {
     line = connection.buffered()[..end]
-    some(:append(next)) = protocol.parse(line.strip_suffix("\r") else line) else break
-    if not state.topics.has(next.topic) { break }
-    appends.push(next)
+    request = protocol.parse(line.strip_suffix("\r") else line) else break
+    next = select(request) else break
+    batch.push(next)
     connection.skip(end + 1)
   }
 
-  appends
+  batch
+}
+
+// An append that would be refused is left out, to get its own reply.
+fn gather_appends(edit connection: listener.Connection, take first: Append) -> List<Append> {
+  state = database.state()
+  gather(edit connection, first, request => {
+    if request is :append(next) and state.topics.has(next.topic) { next } else { none }
+  })
+}
+
+// With a sync for each, an owner of many partitions could miss its deadline to release them.
+fn gather_commits(edit connection: listener.Connection, first: Commit) -> List<Commit> {
+  gather(edit connection, first, request => if request is :commit(next) { next } else { none })
 }
 
 // Saves all of the records or none, and returns a line of reply for each.
