@@ -652,6 +652,23 @@ test "a rewind to the far future skips nothing, and a handover goes on after it"
   })
 }
 
+test "a rewind to the far future moves nothing back, even if a commit gets in during its search" {
+  with_records(() => {
+    join("ann")
+    _ = ask("ann", "POLL 9 0")
+    (_, heard) = simulate(
+      only: [],
+      () => tasks.all(
+        () => ask("admin", "REWIND t g 9999-12-31T23:59:59Z"),
+        () => ask("ann", "APPEND t d 4\nPOLL 9 0\nCOMMIT 0 1 3"),
+      ),
+    )
+
+    position = if heard.ends_with("\nOK") { 3 } else { 0 }
+    expect ask("admin", "LAG t g").starts_with("OK 2\n0 {position} 3 ")
+  })
+}
+
 test "a group can be forgotten once it has no members, and then starts afresh" {
   with_records(() => {
     join("ann")
