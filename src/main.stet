@@ -11,12 +11,15 @@ import server/saved_state_disk
 import ./consumer { Consumer }
 import ./coordinator { Door, Doorman, Timeouts }
 import ./groups { Groups }
-import ./state { database }
+import ./state { State, database }
 import ./talk
 
 // No request can commit or release without `Consumer.commit`'s checks.
 claim never uses Groups.commit except [Consumer.commit]
 claim never uses Groups.release except [Consumer.commit]
+
+// Nor can one rewind to anywhere but the time that it names.
+claim never uses Groups.rewind except [State.rewind]
 
 data Options is cli.Cli {
   listen: net.Address,                    // where clients connect

@@ -2,7 +2,8 @@
 // it in one step.
 import server/saved_state
 import server/store
-import ./groups { Groups }
+import ./groups { GroupId, Groups }
+import ./names { Offset, Partition }
 import ./topics { Topics }
 
 pub type State { pub topics: Topics = Topics(), pub groups: Groups = Groups() }
@@ -29,6 +30,26 @@ pub State is saved_state.Stored {
       proved require after.groups.moves_in_order(before.groups)
     }
   }
+}
+
+// `targets` is what a search for `time` found, before this change began.
+pub fn State.rewind(edit self, id: GroupId, time: Moment, targets: [Offset]) {
+  // **Rewinds.** Of the records that the group had finished with, it reads again just those from
+  // that time on.
+  claim if succeeds and (old self).is_valid() {
+    every partition: Partition {
+      if (old @groups).position(id, partition) is some(before) {
+        @groups.position(id, partition) is some(after)
+          and after <= before
+          and every offset in 0..before {
+            @topics.record_at(id.0, partition, offset) is some(record)
+              and (record.time >= time) == (offset >= after)
+          }
+      }
+    }
+  }
+
+  @groups.rewind(id, targets)
 }
 
 pub spec fn State.is_valid(self) -> Bool {

@@ -173,7 +173,7 @@ fn rewind(group: GroupId, to: Moment) -> List<Text> {
   targets = store.read_state(database.state(), state => state.topics.offsets_at(group.0, to))
   database.change(rules.no_caller(), (state, tx) => {
     tx.allow_when_full()
-    state.groups.rewind(group, targets)
+    state.rewind(group, to, targets)
     lag.of_group(state, group)
   })
 }
