@@ -32,8 +32,8 @@ pub State is saved_state.Stored {
   }
 }
 
-// `targets` is what a search for `time` found, before this change began.
-pub fn State.rewind(edit self, id: GroupId, time: Moment, targets: [Offset]) {
+// `guesses` only make it faster. They're what a search of an earlier state found.
+pub fn State.rewind(edit self, id: GroupId, time: Moment, guesses: [Offset] = []) {
   // **Rewinds.** Of the records that the group had finished with, it reads again just those from
   // that time on.
   claim if succeeds and (old self).is_valid() {
@@ -49,7 +49,7 @@ pub fn State.rewind(edit self, id: GroupId, time: Moment, targets: [Offset]) {
     }
   }
 
-  @groups.rewind(id, targets)
+  @groups.rewind(id, @topics.offsets_at(id.0, time, guesses))
 }
 
 pub spec fn State.is_valid(self) -> Bool {

@@ -98,7 +98,7 @@ fn World.commit(edit self, index: Size, releases: Bool) {
 }
 
 fn World.rewind(edit self, second: Int) {
-  @state.groups.rewind(group, @state.topics.offsets_at("t", Moment.from_seconds(second)))
+  @state.rewind(group, Moment.from_seconds(second))
   @former.append(replace(edit @current, []))
   for partition, times in @times {
     @positions[partition] = min(@positions[partition], times.count(time => time < second))

@@ -169,11 +169,11 @@ fn append_all(appends: [Append]) -> Text {
 
 // Returns the group's lag afterward.
 fn rewind(group: GroupId, to: Moment) -> List<Text> {
-  // Records never change, so the search can be done first, without holding up the writers.
-  targets = store.read_state(database.state(), state => state.topics.offsets_at(group.0, to))
+  // A first search holds up no writers, and leaves little for the one in the change to do.
+  guesses = store.read_state(database.state(), state => state.topics.offsets_at(group.0, to))
   database.change(rules.no_caller(), (state, tx) => {
     tx.allow_when_full()
-    state.rewind(group, to, targets)
+    state.rewind(group, to, guesses)
     lag.of_group(state, group)
   })
 }

@@ -193,7 +193,8 @@ pub spec fn Topics.has_run(self, topic: Name, start: Place, records: [Record]) -
 }
 
 // Returns, for each partition, the offset of its first record from that time on, or else its end.
-pub fn Topics.offsets_at(self, topic: Name, time: Moment) -> List<Offset> {
+// Where a guess is right, it reads only the two records around it.
+pub fn Topics.offsets_at(self, topic: Name, time: Moment, guesses: [Offset] = []) -> List<Offset> {
   claim succeeds == (@partition_counts.row(topic) is not none)
   claim if succeeds and @is_valid() {
     @partition_counts.row(topic) == result.size and every partition in 0..result.size {
@@ -201,7 +202,9 @@ pub fn Topics.offsets_at(self, topic: Name, time: Moment) -> List<Offset> {
     }
   }
 
-  List.filled_by(@partition_count(topic), partition => @offset_at(topic, partition, time))
+  List.filled_by(@partition_count(topic), partition => {
+    @offset_at(topic, partition, time, guesses.get(partition) else 0)
+  })
 }
 
 // **Search.** The records before `boundary` are just those that are older than `time`.
@@ -219,7 +222,13 @@ pub spec fn Topics.divides_at(
   }
 }
 
-fn Topics.offset_at(self, topic: Name, partition: Partition, time: Moment) -> Offset {
+fn Topics.offset_at(
+  self,
+  topic: Name,
+  partition: Partition,
+  time: Moment,
+  guess: Offset,
+) -> Offset {
   claim if @is_valid() { @divides_at(topic, partition, result, time) }
 
   var low: Offset = 0, high = @end(topic, partition)
@@ -233,7 +242,7 @@ fn Topics.offset_at(self, topic: Name, partition: Partition, time: Moment) -> Of
       }
     }
 
-    middle = low + (high - low) / 2
+    middle = if low <= guess <= high { max(guess - 1, low) } else { low + (high - low) / 2 }
     if @record(topic, partition, middle).time < time { low = middle + 1 } else { high = middle }
   }
 

@@ -67,12 +67,14 @@ test "times don't go back when the clock does" {
 test "a search by time finds the first record from then on, even with ties or a wild clock" (
   clock: List<u8>,
   chosen: u8,
+  guess: u8,
 ) {
   var topics = topics_with(1)
   for reading in clock { _ = topics.append("t", "k", "", at(reading % 8)) }
 
   first_due = clock.find_where(reading => reading % 8 >= chosen % 10) else clock.size
   expect topics.offsets_at("t", at(chosen % 10)) == [first_due]
+  expect topics.offsets_at("t", at(chosen % 10), [guess]) == [first_due]
 }
 
 test "there's a quota of topics" {
