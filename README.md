@@ -53,7 +53,9 @@ A request is one line of UTF-8, with single spaces between its words. Replies co
 
 A member is dropped if it's silent for the session timeout, and `POLL 0 0` will do as a heartbeat. The time that a poll waits doesn't count as silence, which starts with the poll's reply. So a member that hangs in a poll can keep its partitions for the rest of that wait, up to 10 seconds, and then the session timeout. A request to release ends the wait at once. A member is also evicted if it hasn't released a partition two session timeouts after the server decided to move it. The next owner starts from the last commit, so a record may be handled twice.
 
-Appends that you send without waiting share a sync of the disk. Keep reading the replies as you send. If the connection ends, send again in order from the first append that had no `OK`, which may store some records twice.
+Read a poll's reply to its end before you handle its records. The server reads nothing that you send until a reply is out, and drops a member that leaves a large one stuck for the session timeout, even if it's sending heartbeats or commits. If you'd rather handle records as you read them, ask for no more than you can finish in that time.
+
+Appends that you send without waiting share a sync of the disk. Keep reading the replies as you send. If the connection ends, send again in order from the first append that had no `OK`, which may store some records twice. If the network delays what the old connection sent, such a copy can land after newer records with its key.
 
 Commits and releases that you send without waiting share a sync too, and each gets its own reply. So send all of a poll's releases together. If you wait for each `OK` before you send the next, every sync counts toward your deadline.
 
@@ -84,14 +86,14 @@ The server closes the connection after `bad`, `evicted`, `unavailable`, `unsure`
 - *Moves.* At each of those, no balanced plan would move fewer partitions from their current owners. An owner is asked to release only what has to move, and its deadline is never put off.
 - *Polls.* A member hears only of partitions that it owns, and gets each `ASSIGN` and `REVOKE` that it's due. `ASSIGN` gives the group's position, and the log's own records follow from there, with no gap or repeat in that epoch. A poll keeps to its limit, and unless that's 0, returns a record if the member may read one.
 - *Commits.* A commit or release is accepted exactly when it's from the current owner in the current epoch, and lies between the group's position and the end of what that member's polls returned. It changes no other position, and ends no other lease. No request commits or releases by another way.
-- *Rewinds.* The search finds each partition's first record from that time on. A rewind moves each position back to there, and never forward. It ends every epoch in the group, so an earlier commit can't undo it, and touches no other group.
+- *Rewinds.* A rewind moves each position back to the partition's first record from that time on, and never forward, whatever was appended or committed meanwhile. It ends every epoch in the group, so an earlier commit can't undo it, and touches no other group. No request rewinds by another way.
 - *Records.* An append goes after every earlier record with its key. A read returns the log's own records in order, with none left out.
 
 **Checked on every write:** no position is past its partition's end. A commit is proved to pass that check if its member has been sent nothing past the end, which each poll is proved to keep true.
 
-**Where the proofs stop.** They take the store's tables on trust. The order and gaps of records are proved from an empty data folder on, and nothing checks what's already in one. The claims about polls and commits are about one call each, so it's only tested that a connection keeps its place from one call to the next, and sends the client what a poll returned. Nothing proves that a group ever settles. The claims take the partition that a key goes to from the code, and it's only tested that that's the CRC-32.
+**Where the proofs stop.** They take the store's tables on trust. The order and gaps of records are proved from an empty data folder on, and nothing checks what's already in one. The claims about polls and commits are about one call each, so it's only tested that a connection keeps its place from one call to the next, and sends the client what a poll returned, and that commits which share a sync are each made and answered in their turn. Nothing proves that a group ever settles. The claims take the partition that a key goes to from the code, and it's only tested that that's the CRC-32.
 
-**Only tested:** everything else. That includes the protocol and its limits, that each request reaches the right function with the right arguments, the timeouts, that a departure is noticed, that partitions take turns, the lag reports, and that confirmed appends, commits and rewinds survive crashes and power failures. Two models check the rules over random steps, one of them through the protocol. No test covers the reserve that lets commits and rewinds through when the disk is nearly full.
+**Only tested:** everything else. That includes the protocol and its limits, that each request reaches the right function with the right arguments, the timeouts, that members who answer at once settle on a slow disk, that a departure is noticed, that partitions take turns, the lag reports, and that confirmed appends, commits and rewinds survive crashes and power failures. Two models check the rules over random steps, one of them through the protocol. No test covers the reserve that lets commits and rewinds through when the disk is nearly full.
 
 ## Where things are
 - **topics** has the log, and **groups** has each group's positions and roster. Both are in the one store, **state**, which has the rules for every change.
