@@ -230,7 +230,7 @@ pub spec fn Roster.follows_release(self, before: Roster, partition: Partition) -
     }
 }
 
-// The same after any number of releases.
+// Each partition is as it was, or with its planned owner in a later epoch.
 pub spec fn Roster.follows_releases(self, before: Roster) -> Bool {
   identical(@members, before.members)
     and @slots.size == before.slots.size

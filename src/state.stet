@@ -4,6 +4,7 @@ import server/saved_state
 import server/store
 import ./groups { GroupId, Groups }
 import ./names { Offset, Partition }
+import ./roster { Lease }
 import ./topics { Topics }
 
 pub type State { pub topics: Topics = Topics(), pub groups: Groups = Groups() }
@@ -48,6 +49,15 @@ pub fn State.rewind(edit self, id: GroupId, time: Moment, guesses: [Offset] = []
       }
     }
   }
+
+  // No commit from before can undo it, and no other group is disturbed.
+  claim if succeeds {
+    every lease: Lease {
+      not ((old @groups).honors(id, lease) and @groups.honors(id, lease))
+    }
+  }
+
+  claim @groups.differs_only_in(old @groups, id)
 
   @groups.rewind(id, @topics.offsets_at(id.0, time, guesses))
 }
