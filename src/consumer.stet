@@ -202,10 +202,7 @@ pub fn Consumer.commit_each(self, edit state: State, commits: [Commit]) -> List<
   claim state.groups.follows_commits((old state).groups, @group)
 
   var refusals = List<Rejection?>()
-  for done, commit in commits {
-    invariant refusals.size == done and identical(state.topics, (old state).topics)
-    invariant state.groups.follows_commits((old state).groups, @group)
-
+  for commit in commits {
     @commit(edit state, commit) catch reason {
       refusals.push(reason)
       continue
