@@ -683,6 +683,32 @@ test "a group can be forgotten once it has no members, and then starts afresh" {
   })
 }
 
+// ## Limits on history
+
+test "each topic has its own limits, which survive a power failure" {
+  with_server(() => {
+    expect ask("admin", "CREATE a 1\nCREATE b 1\nRETAIN a") == "OK\nOK\nOK - -"
+    expect ask("admin", "RETAIN a 0 -\nRETAIN a\nRETAIN b") == "OK\nOK 0 -\nOK - -"
+    expect ask("admin", "RETAIN a 1000000000000 1000000000000000\nRETAIN b - 0") == "OK\nOK"
+
+    power_loss()
+    start([])
+    expect ask("later", "RETAIN a\nRETAIN b") == "OK 1000000000000 1000000000000000\nOK - 0"
+    expect ask("later", "RETAIN a - -\nRETAIN a") == "OK\nOK - -"
+  })
+}
+
+test "limits are refused if they're malformed, or there's no such topic" {
+  with_server(() => {
+    expect ask("admin", "CREATE a 1") == "OK"
+    for i, line in ["RETAIN a 5", "RETAIN a -1 -", "RETAIN a 1000000000001 -"] {
+      expect ask_last("stranger-{i}", line) == "ERR bad"
+    }
+
+    expect ask("admin", "RETAIN no\nRETAIN no - -\nRETAIN a") == "ERR missing\nERR missing\nOK - -"
+  })
+}
+
 // ## A failing disk
 
 test "members of several groups that leave while the disk is busy are all removed" {

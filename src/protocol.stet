@@ -4,6 +4,7 @@ import ./consumer { Commit, Event }
 import ./groups { GroupId }
 import ./names { Name, Offset, Partition, PartitionCount, RecordKey, RecordLimit, Value }
 import ./rejection { Rejection }
+import ./retention { AgeLimit, Limits, SizeLimit }
 import ./roster { Epoch }
 import ./topics { Place, Record }
 
@@ -27,6 +28,8 @@ pub type Request =
   | lag(group: GroupId)
   | rewind(group: GroupId, to: Moment)
   | forget(group: GroupId)
+  | limits(topic: Name)
+  | retain(topic: Name, limits: Limits)
 
 // Returns none for anything but a well-formed request.
 pub fn parse(line: [u8]) -> Request? {
@@ -52,6 +55,8 @@ pub fn parse(line: [u8]) -> Request? {
     ["LAG", topic, group] => :lag(try parse_group(topic, group))
     ["REWIND", topic, group, to] => :rewind(try parse_group(topic, group), try time.parse(to))
     ["FORGET", topic, group] => :forget(try parse_group(topic, group))
+    ["RETAIN", topic] => :limits(try Name.of(topic))
+    ["RETAIN", topic, age, bytes] => :retain(try Name.of(topic), try parse_limits(age, bytes))
     else => none
   }
 }
@@ -81,6 +86,17 @@ fn parse_group(topic: Str, group: Str) -> GroupId? { (try Name.of(topic), try Na
 fn parse_wait(word: Str) -> Duration? {
   ms = try word.parse_digits(10)
   if ms <= max_wait_ms { Duration.from_ms(ms) } else { none }
+}
+
+fn parse_limits(age: Str, bytes: Str) -> Limits? {
+  var limits = Limits {}
+  if age != "-" { limits.age_ms = try AgeLimit.of(try age.parse_digits(10)) }
+  if bytes != "-" { limits.bytes = try SizeLimit.of(try bytes.parse_digits(10)) }
+  limits
+}
+
+pub fn limits_reply(limits: Limits) -> Text {
+  "OK {limits.age_ms.map(it => "{it}") else "-"} {limits.bytes.map(it => "{it}") else "-"}\n"
 }
 
 pub fn event_lines(events: [Event]) -> List<Text> {

@@ -40,4 +40,15 @@ test is_accepted {
   "COMMIT 0 1 99999999999999999999" => false
   "COMMIT 0 1"                      => false
   "COMMIT 0  1 0"                   => false
+  "RETAIN t 0 0"                    => true
+  "RETAIN t 1000000000000 -"        => true
+  "RETAIN t 1000000000001 -"        => false
+  "RETAIN t - 1000000000000000"     => true
+  "RETAIN t - 1000000000000001"     => false
+  "RETAIN t - -1"                   => false
+  "RETAIN t +1 -"                   => false
+  "RETAIN t 1.5 -"                  => false
+  "RETAIN t - - -"                  => false
+  "RETAIN t  -"                     => false
+  "RETAIN"                          => false
 }

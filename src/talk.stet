@@ -99,6 +99,15 @@ fn Session.respond(edit self, edit connection: listener.Connection, request: Req
       database.change(rules.no_caller(), (state, _) => state.groups.forget(group))
       "OK\n"
     }
+    :limits(topic) => protocol.limits_reply(database.state().topics.limits(topic))
+    :retain(topic, limits) => {
+      database.change(rules.no_caller(), (state, tx) => {
+        tx.allow_when_full()  // This is how an operator makes room.
+        state.topics.set_limits(topic, limits)
+      })
+
+      "OK\n"
+    }
   }
 }
 

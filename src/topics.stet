@@ -4,6 +4,7 @@ import crc
 import server/store
 import ./names { Name, Offset, Partition, PartitionCount, RecordKey, RecordLimit, Value }
 import ./rejection { Rejection }
+import ./retention { Limits }
 
 const max_topics = 1_000
 
@@ -15,6 +16,7 @@ data Tail { end: Offset, latest_time: Moment }
 
 pub type Topics {
   partition_counts: store.Table<Name, PartitionCount> = store.Table(),
+  retention: store.Table<Name, Limits> = store.Table(),   // A topic with no limits has no row.
   tails: store.Table<(Text, Int), Tail> = store.Table(),  // An empty partition has no row.
   records: store.Table<(Text, Int, Int), Record, store.OnDisk> = store.Table(),
 }
@@ -80,6 +82,16 @@ pub fn Topics.has(self, topic: Name) -> Bool { @partition_counts.has(topic) }
 
 pub fn Topics.partition_count(self, topic: Name) -> PartitionCount {
   @partition_counts.get(topic) else fail Rejection.missing
+}
+
+pub fn Topics.limits(self, topic: Name) -> Limits {
+  if not @has(topic) { fail Rejection.missing }
+  @retention.get(topic) else Limits {}
+}
+
+pub fn Topics.set_limits(edit self, topic: Name, limits: Limits) {
+  if not @has(topic) { fail Rejection.missing }
+  if limits == Limits {} { @retention.remove(topic) } else { @retention.put(topic, limits) }
 }
 
 // Returns the offset that the partition's next record will get.
