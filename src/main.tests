@@ -368,7 +368,11 @@ test "whatever fails, commits that arrive together are kept if they were confirm
     start([])
     lag = ask("admin", "GROUPS t")
     was_saved = lag == "OK 1\ng 0 0 empty"
-    expect was_saved or (lag == "OK 1\ng 3 0 empty" and not reply.contains("OK"))
+    was_dropped = lag == "OK 1\ng 3 0 empty" and not reply.contains("OK")
+
+    // The network may deliver the first commit before the release, which then has its own sync.
+    was_split = lag == "OK 1\ng 1 0 empty" and reply.count("OK") <= 1
+    expect was_saved or was_dropped or was_split
   })
 }
 
