@@ -6,6 +6,7 @@ import net
 import system
 import tasks
 import server/listener
+import server/rules
 import server/saved_state
 import server/saved_state_disk
 import ./consumer { Consumer }
@@ -29,6 +30,14 @@ data Options is cli.Cli {
 
 type SessionTimeout = Duration where 100ms <= it <= 1h
 
+// This finds work only at the first start on an older release's data, whose disk may well be full.
+fn measure_old_partitions() {
+  database.change(rules.no_caller(), (state, tx) => {
+    tx.allow_when_full()
+    state.topics.measure()
+  })
+}
+
 fn run_listener(options: Options) {
   timeouts = Timeouts { session: options.session_timeout }
   has_listened = listener.serve(
@@ -50,6 +59,9 @@ fn main() {
   options = cli.read<Options>("partlog")
   data: Path = options.data?.path() else "data"
   with saved_state.Store = saved_state_disk.open_in(database, data), Door = Doorman() {
-    database.upkeep().run(() => run_listener(options))
+    database.upkeep().run(() => {
+      measure_old_partitions()
+      run_listener(options)
+    })
   }
 }

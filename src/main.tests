@@ -713,6 +713,41 @@ test "limits are refused if they're malformed, or there's no such topic" {
   })
 }
 
+test "an operator sees each partition's size, in bytes of keys and values" {
+  with_server(() => {
+    expect ask("admin", "CREATE t 3\nAPPEND t k é\nAPPEND t k\nAPPEND t bob 1 2").starts_with("OK")
+    power_loss()
+    start([])
+    expect ask("later", "PARTITIONS t") == "OK 3\n0 0 0 0 - -\n1 0 2 4 - -\n2 0 1 6 - -"
+    expect ask("later", "PARTITIONS no") == "ERR missing"
+    expect ask_last("later", "PARTITIONS t 0") == "ERR bad"
+  })
+}
+
+// A data folder that was written by the last release without limits. Topic e has "k é" three times.
+// The first of f's two partitions has "d 1" and "d 22", and its group g has committed one of them.
+const before_limits = embed "../test/before_limits/"
+
+// The scene has to start the server.
+fn with_older_data(scene: fn()) {
+  paths = before_limits.map(((name, _)) => "data/{name}")
+  files = List.filled_by(paths.size, i => (paths[i][..], before_limits[i].1[..]))
+  scenarios.run(main, autostart: false, settings: scenes.arguments, files: files, scene)
+}
+
+test "an older release's data opens with no limits, and the right sizes" {
+  with_older_data(() => {
+    start([])
+    expect ask("admin", "RETAIN e\nPARTITIONS e") == "OK - -\nOK 1\n0 0 3 9 - -"
+    expect ask("admin", "APPEND f d 333\nAPPEND f a 1") == "OK 0 2\nOK 1 0"
+
+    power_loss()
+    start([])
+    expect ask("later", "PARTITIONS f") == "OK 2\n0 0 3 9 - -\n1 0 1 2 - -"
+    expect ask("later", "LAG f g") == "OK 2\n0 1 3 2 -\n1 0 1 1 -"
+  })
+}
+
 // ## A failing disk
 
 test "members of several groups that leave while the disk is busy are all removed" {

@@ -28,6 +28,7 @@ pub type Request =
   | lag(group: GroupId)
   | rewind(group: GroupId, to: Moment)
   | forget(group: GroupId)
+  | partitions(topic: Name)
   | limits(topic: Name)
   | retain(topic: Name, limits: Limits)
 
@@ -55,6 +56,7 @@ pub fn parse(line: [u8]) -> Request? {
     ["LAG", topic, group] => :lag(try parse_group(topic, group))
     ["REWIND", topic, group, to] => :rewind(try parse_group(topic, group), try time.parse(to))
     ["FORGET", topic, group] => :forget(try parse_group(topic, group))
+    ["PARTITIONS", topic] => :partitions(try Name.of(topic))
     ["RETAIN", topic] => :limits(try Name.of(topic))
     ["RETAIN", topic, age, bytes] => :retain(try Name.of(topic), try parse_limits(age, bytes))
     else => none

@@ -8,6 +8,7 @@ import server/store
 import ./consumer { Commit }
 import ./coordinator { Timeouts }
 import ./groups { GroupId }
+import ./history
 import ./lag
 import ./member { Member }
 import ./names { Name }
@@ -99,6 +100,7 @@ fn Session.respond(edit self, edit connection: listener.Connection, request: Req
       database.change(rules.no_caller(), (state, _) => state.groups.forget(group))
       "OK\n"
     }
+    :partitions(topic) => protocol.listing(history.of_topic(database.state(), topic))
     :limits(topic) => protocol.limits_reply(database.state().topics.limits(topic))
     :retain(topic, limits) => {
       database.change(rules.no_caller(), (state, tx) => {

@@ -9,10 +9,32 @@ import ./retention { Limits }
 const max_topics = 1_000
 
 pub data Record { time: Moment, key: RecordKey, value: Value }
+
+pub fn Record.size(self) -> Size { @key.size + @value.size }
+
 pub data Place { partition: Partition, offset: Offset }
 
+// A summary of a partition's records, so that they needn't be read to see if the oldest is due.
+pub data Kept { bytes: Size, oldest_time: Moment }
+
 // What a partition's next record needs to know about the earlier ones.
-data Tail { end: Offset, latest_time: Moment }
+data Tail {
+  end: Offset,
+  latest_time: Moment,
+  kept: Kept? = none,  // None if it has no records, or an older release saved them (see `measure`).
+}
+
+fn Tail.is_measured(self) -> Bool { @kept is not none or @end == 0 }
+
+fn Tail.after_append(self, record: Record) -> Tail {
+  kept: Kept? = if @end == 0 {
+    Kept { bytes: record.size(), oldest_time: record.time }
+  } else {
+    @kept.map(it => Kept { ..it, bytes: it.bytes + record.size() })
+  }
+
+  Tail { ..self, end: @end + 1, latest_time: record.time, kept }
+}
 
 pub type Topics {
   partition_counts: store.Table<Name, PartitionCount> = store.Table(),
@@ -103,6 +125,13 @@ pub fn Topics.ends(self, topic: Name) -> List<Offset> {
   List.filled_by(@partition_count(topic), partition => @end(topic, partition))
 }
 
+// Returns none if the partition has no records.
+pub fn Topics.kept(self, topic: Name, partition: Partition) -> Kept? {
+  tail = try @tails.get((topic, partition))
+  if not tail.is_measured() { panic("main measures every partition before it listens") }
+  tail.kept
+}
+
 // Saved records depend on this. A change to it would split a key's records over two partitions.
 fn partition_of(key: RecordKey, partition_count: PartitionCount) -> Partition {
   Int(crc.crc32(0, key)) % partition_count
@@ -141,14 +170,32 @@ pub fn Topics.append(edit self, topic: Name, key: RecordKey, value: Value, now: 
   tail = @tails.get((topic, partition)) else Tail { end: 0, latest_time: now }
 
   // Times never go back within a partition, even if the clock does, so they can be searched.
-  time = max(now, tail.latest_time)
-  @records.insert((topic, partition, tail.end), Record { time, key, value })
-  @tails.put((topic, partition), Tail { end: tail.end + 1, latest_time: time })
+  record = Record { time: max(now, tail.latest_time), key, value }
+  @tails.put((topic, partition), tail.after_append(record))
+  @records.insert((topic, partition, tail.end), record)
   Place { partition, offset: tail.end }
 }
 
 fn Topics.record(self, topic: Name, partition: Partition, offset: Offset) -> Record {
   @records.get((topic, partition, offset)) else panic("a partition has no gaps before its end")
+}
+
+// Adds up the records of each partition that was saved by a release that didn't keep sizes.
+pub fn Topics.measure(edit self) {
+  for (topic, count) in @list() {
+    for partition in 0..count { @measure_partition(topic, partition) }
+  }
+}
+
+fn Topics.measure_partition(edit self, topic: Name, partition: Partition) {
+  tail = @tails.get((topic, partition)) else return
+  if tail.is_measured() { return }
+
+  var bytes: Size = 0
+  for offset in 0..tail.end { bytes += @record(topic, partition, offset).size() }
+
+  kept = Kept { bytes, oldest_time: @record(topic, partition, 0).time }
+  @tails.put((topic, partition), Tail { ..tail, kept })
 }
 
 // How much more fits in one reply. The record that uses up the bytes is still sent, so that a large
@@ -190,7 +237,7 @@ pub fn Topics.read(self, topic: Name, start: Place, edit budget: Budget) -> List
     if budget.is_spent() { break }
     record = @record(topic, start.partition, offset)
     budget.records -= 1
-    budget.bytes -= record.key.size + record.value.size
+    budget.bytes -= record.size()
     found.push(record)
   }
 

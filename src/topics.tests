@@ -96,3 +96,23 @@ test "the store's rule allows an append, but not an edit or a new number of part
   expect not edited.keeps_history_of(before)
   expect not resized.keeps_history_of(before)
 }
+
+test "an older release's partitions are measured, to the sizes that appends would have kept" (
+  keys: List<FewKeys>,
+) {
+  var topics = topics_with(3)
+  for i, key in keys { _ = topics.append("t", key.name, "é".repeat(i), at(i)) }
+
+  var older = copy topics
+  for key in older.tails.all().keys() {
+    _ = older.tails.update(key, tail => { tail.kept = none })
+  }
+
+  older.measure()
+  for partition in 0..3 {
+    records = topics.read_from(partition, 0, 10_000)
+    kept = older.kept("t", partition)
+    expect kept == topics.kept("t", partition) and kept?.oldest_time == records.first()?.time
+    expect (kept?.bytes else 0) == records.sum(it => it.key.size + it.value.size)
+  }
+}
