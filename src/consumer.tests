@@ -10,7 +10,7 @@ fn state_with(keys: [Str]) -> State {
   state.topics.create("t", 2)
   for key in keys { _ = state.topics.append("t", key, "v", Moment.epoch()) }
 
-  state.groups.join(group, 2, ann, "ann", MonotonicTime.distant_future())
+  state.groups.join(group, [0, 0], ann, "ann", MonotonicTime.distant_future())
   state
 }
 
@@ -38,7 +38,7 @@ test "a busy partition doesn't starve the others" {
 
 test "a partition that's being handed over is read by nobody" {
   var state = state_with(["d", "a"])
-  state.groups.join(group, 2, bob, "bob", MonotonicTime.distant_future())
+  state.groups.join(group, [0, 0], bob, "bob", MonotonicTime.distant_future())
   var owner = Consumer(group, ann), heir = Consumer(group, bob)
   expect owner.hear(state, 9) == "ASSIGN 0 1 0, ASSIGN 1 1 0, REVOKE 1 1, RECORD 0 0"
   expect owner.hear(state, 9) == "" and heir.hear(state, 9) == ""

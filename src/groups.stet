@@ -2,7 +2,7 @@
 // their connections.
 import server/store
 import ./balance { MemberId }
-import ./names { Name, Offset, Partition, PartitionCount }
+import ./names { Name, Offset, Partition }
 import ./rejection { Rejection }
 import ./roster { Lease, Roster, Slot }
 import ./topics { Topics }
@@ -27,10 +27,24 @@ pub fn Groups.new() -> Groups { Groups {} }
 
 pub fn Groups.of_topic(self, topic: Name) -> List<GroupId> { @positions.all().under(topic).keys() }
 
+pub fn Groups.has(self, id: GroupId) -> Bool { @positions.has(id) }
+
 pub fn Groups.roster(self, id: GroupId) -> Frozen<Roster>? { @rosters.get(id) }
 
 pub fn Groups.offsets(self, id: GroupId) -> List<Offset> {
   @positions.get(id)?.offsets else fail Rejection.missing
+}
+
+// Returns, for each of the topic's partitions, the lowest of the groups' positions and its end.
+pub fn Groups.passed_by_all(self, topic: Name, take ends: List<Offset>) -> List<Offset> {
+  var lowest = ends
+  for row in @positions.all().under(topic) {
+    for partition, offset in row.value().offsets {
+      lowest[partition] = min(lowest[partition], offset)
+    }
+  }
+
+  lowest
 }
 
 // Whether the lease is that of the partition's current owner.
@@ -60,11 +74,11 @@ pub spec fn Groups.differs_only_in(self, before: Groups, id: GroupId) -> Bool {
   }
 }
 
-// A group is created when it's first joined, and starts from the oldest records.
+// A group is created when it's first joined, and begins at the start of each partition.
 pub fn Groups.join(
   edit self,
   id: GroupId,
-  partition_count: PartitionCount,
+  starts: [Offset],
   member: MemberId,
   name: Name,
   deadline: MonotonicTime,
@@ -75,25 +89,23 @@ pub fn Groups.join(
   claim if (old @positions).row(id) is not none {
     identical(@positions, old @positions)
   } else if succeeds {
-    @positions.row(id) is some(row)
-      and row.offsets.size == partition_count
-      and every offset in row.offsets { offset == 0 }
+    @positions.row(id) is some(row) and row.offsets == starts
   }
 
   claim if succeeds {
     @rosters.row(id) is some(after) and match (old @rosters).row(id) {
       some(before) => after.follows_join(before, member, deadline)
-      none => after.is_founded_by(member) and after.slots.size == partition_count
+      none => after.is_founded_by(member) and after.slots.size == starts.size
     }
   }
 
   if not @positions.has(id) {
     if @positions.count_under(id.0) >= max_groups_per_topic { fail Rejection.too_many }
-    @positions.insert(id, Positions { offsets: List<Offset>.filled(partition_count, 0) })
+    @positions.insert(id, Positions { offsets: starts })
   }
 
-  var roster = @rosters.get(id)
-    else return @rosters.insert(id, Frozen.of(Roster(member, name, partition_count)))
+  var roster =
+    @rosters.get(id) else return @rosters.insert(id, Frozen.of(Roster(member, name, starts.size)))
   roster.edit_value(it => it.join(member, name, deadline))
   @rosters.put(id, roster)
 }

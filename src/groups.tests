@@ -1,5 +1,5 @@
 fn Groups.visit(edit self, id: GroupId) {
-  @join(id, 1, MemberId(1), "ann", MonotonicTime.distant_future())
+  @join(id, [0], MemberId(1), "ann", MonotonicTime.distant_future())
   @remove_members(id, Set.of([MemberId(1)]), MonotonicTime.distant_future())
 }
 
@@ -25,7 +25,7 @@ test "a lease from before its group was empty is no good, then or afterward" {
   expect groups.commit(id, lease, 1, 1) fails Rejection.stale
   expect groups.release(id, lease) fails Rejection.stale
 
-  groups.join(id, 1, MemberId(2), "ann", MonotonicTime.distant_future())
+  groups.join(id, [0], MemberId(2), "ann", MonotonicTime.distant_future())
   expect groups.commit(id, lease, 1, 1) fails Rejection.stale
   expect groups.commit(id, Lease { ..lease, member: MemberId(2) }, 1, 1) succeeds
 }

@@ -17,8 +17,7 @@ pub fn join(group: GroupId, name: Name, timeouts: Timeouts) -> Member {
   seat = Seat(group)
   id = seat.member
   database.change(rules.no_caller(), (state, _) => {
-    partition_count = state.topics.partition_count(group.0)
-    state.groups.join(group, partition_count, id, name, timeouts.release_deadline())
+    state.groups.join(group, state.topics.starts(group.0), id, name, timeouts.release_deadline())
   })
 
   Member { seat, consumer: Consumer(group, id) }

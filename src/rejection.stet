@@ -4,6 +4,7 @@ pub type Rejection =
   | exists      // A topic already has that name.
   | missing     // There's no such topic, partition or group.
   | range       // The offset is out of range.
+  | gone        // The records have been removed.
   | stale       // The member doesn't own that partition in that epoch.
   | joined      // This connection is already a member of a group.
   | not_joined  // This connection isn't a member of a group.

@@ -5,3 +5,16 @@ pub type SizeLimit = Int where 0 <= it <= 1_000_000_000_000_000
 
 // None means no limit. The size applies to each partition by itself.
 pub data Limits { age_ms: AgeLimit? = none, bytes: SizeLimit? = none }
+
+// `bytes` is the size of the record together with all the later ones in its partition.
+pub fn Limits.is_due(self, time: Moment, bytes: Size, now: Moment) -> Bool {
+  (@age_ms is some(age) and now - time > Duration.from_ms(age))
+    or (@bytes is some(limit) and bytes > limit)
+}
+
+// How much removing one change may do, since other writers wait for it. It's counted in bytes, and
+// the record that uses it up is still removed, so that a large one can't block its partition.
+pub type Effort = Int
+
+// Handling a row at all takes about as long as a kilobyte of its contents does.
+pub fn effort_for(record_size: Size) -> Effort { 1024 + record_size }

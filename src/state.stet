@@ -3,9 +3,11 @@
 import server/saved_state
 import server/store
 import ./groups { GroupId, Groups }
-import ./names { Offset, Partition }
+import ./names { Name, Offset, Partition }
+import ./rejection { Rejection }
+import ./retention { Effort }
 import ./roster { Lease }
-import ./topics { Topics }
+import ./topics { Place, Topics }
 
 pub type State { pub topics: Topics = Topics(), pub groups: Groups = Groups() }
 
@@ -59,7 +61,26 @@ pub fn State.rewind(edit self, id: GroupId, time: Moment, guesses: [Offset] = []
 
   claim @groups.differs_only_in(old @groups, id)
 
+  if not @groups.has(id) { fail Rejection.missing }
+  if @topics.has_lost_since(id.0, time) { fail Rejection.gone }
   @groups.rewind(id, @topics.offsets_at(id.0, time, guesses))
+}
+
+// Returns the topic's partitions whose oldest record may be removed, each with the offset of the
+// first record that a group still needs.
+pub fn State.removable(self, topic: Name, now: Moment) -> List<Place> {
+  due = @topics.due_partitions(topic, now)
+  if due.is_empty() { return [] }
+
+  passed = @groups.passed_by_all(topic, @topics.ends(topic))
+  due
+    .filter(partition => @topics.start(topic, partition) < passed[partition])
+    .map(partition => Place { partition, offset: passed[partition] })
+}
+
+// Removes the topic's records that are due and that every group is past, until the effort is spent.
+pub fn State.remove_due(edit self, topic: Name, now: Moment, edit effort: Effort) {
+  for stop in @removable(topic, now) { @topics.remove_due(topic, stop, now, edit effort) }
 }
 
 pub spec fn State.is_valid(self) -> Bool {

@@ -5,6 +5,7 @@ import ./balance { MemberId }
 import ./consumer { Commit, Consumer }
 import ./groups { GroupId }
 import ./rejection { Rejection }
+import ./retention { Limits }
 import ./roster { Lease }
 import ./topics { Place }
 
@@ -45,7 +46,7 @@ fn World.take_step(edit self, step: Step, second: Int) {
 
 fn World.join(edit self) {
   member = @consumers.size
-  @state.groups.join(group, partition_count, MemberId(member), "m", deadline)
+  @state.groups.join(group, @state.topics.starts("t"), MemberId(member), "m", deadline)
   @consumers[member] = Consumer(group, MemberId(member))
   @present.push(member)
 }
@@ -158,4 +159,74 @@ fn saves_position(offset: Size) -> Bool {
 test "the store refuses a position that's past its partition's end" {
   expect saves_position(1)
   expect not saves_position(2)
+}
+
+// ## Removal
+
+fn at(ms: Int) -> Moment { Moment.from_ms(ms) }
+
+// Topic t has one partition, with a record of five bytes at each of those times.
+fn state_with(times: [Int], limits: Limits) -> State {
+  var state = State {}
+  state.topics.create("t", 1)
+  state.topics.set_limits("t", limits)
+  for time in times { _ = state.topics.append("t", "k", "1234", at(time)) }
+
+  state
+}
+
+// Returns the partition's start afterward.
+fn State.sweep(edit self, ms: Int, effort: Effort = 1 << 30) -> Offset {
+  var left = effort
+  @remove_due("t", at(ms), edit left)
+  @topics.start("t", 0)
+}
+
+fn State.add_group(edit self, id: GroupId, position: Offset) {
+  @groups.join(id, @topics.starts(id.0), MemberId(1), "m", deadline)
+  @groups.commit(id, Lease { member: MemberId(1), partition: 0, epoch: 1 }, position, position)
+  @groups.remove_members(id, Set.of([MemberId(1)]), deadline)
+}
+
+test "a record is due once it's past either limit, and not while it's exactly at one" {
+  var by_size = state_with([0, 0, 0], Limits { bytes: 10 })
+  expect by_size.sweep(1 << 40) == 1
+
+  var by_age = state_with([10, 20, 20, 30], Limits { age_ms: 5 })
+  expect [-99, 15, 16, 25, 26, 36].map(ms => Int(by_age.sweep(ms))) == [0, 0, 1, 1, 3, 4]
+
+  var by_both = state_with([10, 20, 30], Limits { age_ms: 5, bytes: 10 })
+  expect by_both.sweep(0) == 1 and by_both.sweep(26) == 2
+}
+
+test "the slowest of a topic's own groups holds its records, and a new group begins at the start" {
+  var state = state_with([0, 0, 0, 0], Limits { bytes: 0 })
+  state.topics.create("tt", 1)
+  state.add_group(("tt", "g"), 0)
+  state.add_group(("t", "x"), 3)
+  state.add_group(("t", "y"), 1)
+  expect state.sweep(0) == 1 and state.removable("t", at(0)).is_empty()
+
+  state.groups.forget(("t", "y"))
+  expect state.sweep(0) == 3
+  expect state.add_group(("t", "z"), 2) fails Rejection.range
+  expect state.groups.offsets(("t", "z")) == [3]
+}
+
+test "a removal stops when its effort is spent, but always gets somewhere" {
+  var state = state_with([0, 0, 0, 0, 0], Limits { bytes: 0 })
+  expect state.sweep(0, effort: 1) == 1
+  expect state.sweep(0, effort: retention.effort_for(5) * 2) == 3
+}
+
+test "a rewind is refused if a record from its time on is lost, even one that ties with a kept one" {
+  var state = state_with([10, 20, 20, 30], Limits { bytes: 10 })
+  state.add_group(group, 4)
+  expect state.sweep(0) == 2
+  expect state.rewind(group, at(each(0, 20))) fails Rejection.gone
+  expect state.rewind(("t", "none"), at(0)) fails Rejection.missing
+  expect state.groups.offsets(group) == [4]
+
+  state.rewind(group, at(21))
+  expect state.groups.offsets(group) == [3]
 }

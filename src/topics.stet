@@ -1,10 +1,10 @@
 // The topics and their records. A topic has a fixed number of partitions, so a key stays in the
-// same one, and a partition only ever grows at its end.
+// same one, and a partition only ever grows at its end and shrinks at its start.
 import crc
 import server/store
 import ./names { Name, Offset, Partition, PartitionCount, RecordKey, RecordLimit, Value }
 import ./rejection { Rejection }
-import ./retention { Limits }
+import ./retention { Effort, Limits }
 
 const max_topics = 1_000
 
@@ -17,17 +17,19 @@ pub data Place { partition: Partition, offset: Offset }
 // A summary of a partition's records, so that they needn't be read to see if the oldest is due.
 pub data Kept { bytes: Size, oldest_time: Moment }
 
-// What a partition's next record needs to know about the earlier ones.
+// What's known of a partition without reading its records. It outlasts them.
 data Tail {
   end: Offset,
   latest_time: Moment,
+  start: Offset = 0,
+  removed_through: Moment? = none,  // The time of the record before `start`.
   kept: Kept? = none,  // None if it has no records, or an older release saved them (see `measure`).
 }
 
-fn Tail.is_measured(self) -> Bool { @kept is not none or @end == 0 }
+fn Tail.is_measured(self) -> Bool { @kept is not none or @start == @end }
 
 fn Tail.after_append(self, record: Record) -> Tail {
-  kept: Kept? = if @end == 0 {
+  kept: Kept? = if @start == @end {
     Kept { bytes: record.size(), oldest_time: record.time }
   } else {
     @kept.map(it => Kept { ..it, bytes: it.bytes + record.size() })
@@ -39,7 +41,7 @@ fn Tail.after_append(self, record: Record) -> Tail {
 pub type Topics {
   partition_counts: store.Table<Name, PartitionCount> = store.Table(),
   retention: store.Table<Name, Limits> = store.Table(),   // A topic with no limits has no row.
-  tails: store.Table<(Text, Int), Tail> = store.Table(),  // An empty partition has no row.
+  tails: store.Table<(Text, Int), Tail> = store.Table(),  // An unused partition has no row.
   records: store.Table<(Text, Int, Int), Record, store.OnDisk> = store.Table(),
 }
 
@@ -125,6 +127,27 @@ pub fn Topics.ends(self, topic: Name) -> List<Offset> {
   List.filled_by(@partition_count(topic), partition => @end(topic, partition))
 }
 
+// Returns the offset of the partition's oldest record, or its end if it has none.
+pub fn Topics.start(self, topic: Name, partition: Partition) -> Offset {
+  @tails.get((topic, partition))?.start else 0
+}
+
+pub fn Topics.starts(self, topic: Name) -> List<Offset> {
+  List.filled_by(@partition_count(topic), partition => @start(topic, partition))
+}
+
+// Returns the time of the last record that was removed from the partition.
+pub fn Topics.removed_through(self, topic: Name, partition: Partition) -> Moment? {
+  (try @tails.get((topic, partition))).removed_through
+}
+
+// Whether any of the topic's partitions has lost a record from that time on.
+pub fn Topics.has_lost_since(self, topic: Name, time: Moment) -> Bool {
+  any partition in 0..@partition_count(topic) {
+    @removed_through(topic, partition) is some(last) and last >= time
+  }
+}
+
 // Returns none if the partition has no records.
 pub fn Topics.kept(self, topic: Name, partition: Partition) -> Kept? {
   tail = try @tails.get((topic, partition))
@@ -177,7 +200,7 @@ pub fn Topics.append(edit self, topic: Name, key: RecordKey, value: Value, now: 
 }
 
 fn Topics.record(self, topic: Name, partition: Partition, offset: Offset) -> Record {
-  @records.get((topic, partition, offset)) else panic("a partition has no gaps before its end")
+  @records.get((topic, partition, offset)) else panic("a partition has no gaps")
 }
 
 // Adds up the records of each partition that was saved by a release that didn't keep sizes.
@@ -192,10 +215,54 @@ fn Topics.measure_partition(edit self, topic: Name, partition: Partition) {
   if tail.is_measured() { return }
 
   var bytes: Size = 0
-  for offset in 0..tail.end { bytes += @record(topic, partition, offset).size() }
+  for offset in tail.start..tail.end { bytes += @record(topic, partition, offset).size() }
 
-  kept = Kept { bytes, oldest_time: @record(topic, partition, 0).time }
+  kept = Kept { bytes, oldest_time: @record(topic, partition, tail.start).time }
   @tails.put((topic, partition), Tail { ..tail, kept })
+}
+
+pub fn Topics.is_oldest_due(self, topic: Name, partition: Partition, now: Moment) -> Bool {
+  limits = @retention.get(topic) else return false
+  kept = @kept(topic, partition) else return false
+  limits.is_due(kept.oldest_time, kept.bytes, now)
+}
+
+// Returns the partitions whose oldest record is due.
+pub fn Topics.due_partitions(self, topic: Name, now: Moment) -> List<Partition> {
+  var due = List<Partition>()
+  if not @retention.has(topic) { return due }
+  for partition in 0..@partition_count(topic) {
+    if @is_oldest_due(topic, partition, now) { due.push(partition) }
+  }
+
+  due
+}
+
+// Removes a partition's due records before `stop`, oldest first, until the effort is spent.
+pub fn Topics.remove_due(edit self, topic: Name, stop: Place, now: Moment, edit effort: Effort) {
+  partition = stop.partition
+  while effort > 0
+      and @start(topic, partition) < stop.offset
+      and @is_oldest_due(topic, partition, now) {
+    effort -= retention.effort_for(@remove_oldest(topic, partition))
+  }
+}
+
+// Returns the record's size.
+fn Topics.remove_oldest(edit self, topic: Name, partition: Partition) -> Size {
+  tail = @tails.get((topic, partition)) else panic("the partition has a record")
+  was = tail.kept else panic("the partition has a record")
+  size = @record(topic, partition, tail.start).size()
+  start = tail.start + 1
+  kept: Kept? = if start < tail.end {
+    Kept { bytes: was.bytes - size, oldest_time: @record(topic, partition, start).time }
+  } else {
+    none
+  }
+
+  @records.remove((topic, partition, tail.start))
+  @tails.put((topic, partition), Tail { ..tail, start, removed_through: was.oldest_time, kept })
+  size
 }
 
 // How much more fits in one reply. The record that uses up the bytes is still sent, so that a large
@@ -211,7 +278,7 @@ pub fn Topics.read(self, topic: Name, start: Place, edit budget: Budget) -> List
   claim succeeds
     == (@size_of(topic) is some(count)
       and start.partition < count
-      and start.offset <= @end(topic, start.partition))
+      and @start(topic, start.partition) <= start.offset <= @end(topic, start.partition))
 
   // **Reads.** They're the log's own records, in order and with none left out.
   claim if succeeds { @has_run(topic, start, result) }
@@ -228,6 +295,7 @@ pub fn Topics.read(self, topic: Name, start: Place, edit budget: Budget) -> List
   if start.partition >= @partition_count(topic) { fail Rejection.missing }
   end = @end(topic, start.partition)
   if start.offset > end { fail Rejection.range }
+  if start.offset < @start(topic, start.partition) { fail Rejection.gone }
 
   // A walk over the table would read ahead of the budget, which is slow when records are large.
   var found = List<Record>()
@@ -290,7 +358,7 @@ fn Topics.offset_at(
 ) -> Offset {
   claim if @is_valid() { @divides_at(topic, partition, result, time) }
 
-  var low: Offset = 0, high = @end(topic, partition)
+  var low = @start(topic, partition), high = @end(topic, partition)
   while low < high {
     invariant low <= high <= @end(topic, partition)
     invariant if @is_valid() {
@@ -308,10 +376,14 @@ fn Topics.offset_at(
   low
 }
 
-// Whether every earlier record is still there, and every earlier topic has the same partitions.
+// Whether every earlier record is still there unchanged, unless its partition's start has passed
+// it, and every earlier topic has the same partitions.
 pub fn Topics.keeps_history_of(self, before: Topics) -> Bool {
-  @records.all_old_rows(before.records, _ => false)
-    and @partition_counts.all_old_rows(before.partition_counts, _ => false)
+  keeps_records = @records.all_changes(before.records, ((topic, partition, offset), was, now) => {
+    was is none or (now is none and offset < (@tails.get((topic, partition))?.start else 0))
+  })
+
+  keeps_records and @partition_counts.all_old_rows(before.partition_counts, _ => false)
 }
 
 // So what a member was sent is still within the log, however long ago that was.

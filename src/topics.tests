@@ -116,3 +116,34 @@ test "an older release's partitions are measured, to the sizes that appends woul
     expect (kept?.bytes else 0) == records.sum(it => it.key.size + it.value.size)
   }
 }
+
+fn Topics.remove_before(edit self, offset: Offset) {
+  var effort = 1 << 30
+  @set_limits("t", Limits { bytes: 0 })
+  @remove_due("t", Place { partition: 0, offset }, at(0), edit effort)
+}
+
+test "an emptied partition goes on from its last offset and time, and what it lost is gone" {
+  var topics = topics_with(1)
+  for seconds in [10, 20] { _ = topics.append("t", "k", "", at(seconds)) }
+
+  topics.remove_before(9)
+  expect topics.kept("t", 0) is none and topics.removed_through("t", 0) == at(20)
+  expect topics.read_from(0, 1, each(0, 9)) fails Rejection.gone
+  expect topics.read_from(0, 2, 9).is_empty()
+
+  expect topics.append("t", "k", "é", at(5)).offset == 2
+  expect topics.kept("t", 0) == Kept { bytes: 3, oldest_time: at(20) }
+}
+
+test "the store's rule allows a removal from the start, but not one that leaves a gap" {
+  var before = topics_with(1)
+  for _ in 0..3 { _ = before.append("t", "k", "", at(0)) }
+
+  var trimmed = copy before
+  trimmed.remove_before(1)
+  expect trimmed.keeps_history_of(before)
+
+  trimmed.records.remove(("t", 0, each(1, 2)))
+  expect not trimmed.keeps_history_of(before)
+}
