@@ -19,8 +19,8 @@ import ./talk
 claim never uses Groups.commit except [Consumer.commit]
 claim never uses Groups.release except [Consumer.commit]
 
-// Nor can one rewind to anywhere but the time that it names.
-claim never uses Groups.rewind except [State.rewind]
+// Nor can one rewind to anywhere but the time that it names, or the start.
+claim never uses Groups.rewind except [State.rewind, State.rewind_to_start]
 
 data Options is cli.Cli {
   listen: net.Address,                    // where clients connect

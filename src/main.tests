@@ -626,6 +626,17 @@ test "a rewind makes a running group read again from that time, and refuses earl
   })
 }
 
+test "a rewind to the start is like any other" {
+  with_records(() => {
+    expect ask("admin", "REWIND t g start\nREWIND u g start") == "ERR missing\nERR missing"
+    _ = read_past_a_later_record()
+    expect ask("admin", "REWIND t g start") == "OK 2\n0 0 3 3 ann#1\n1 0 1 1 ann#1"
+    expect ask("ann", "COMMIT 0 1 3") == "ERR stale"
+    expect notices("ann") == "OK 2\nASSIGN 0 2 0\nASSIGN 1 2 0"
+    expect ask_last("admin", "REWIND t g START") == "ERR bad"
+  })
+}
+
 test "a commit that races with a rewind never undoes it" {
   with_records(() => {
     _ = read_past_a_later_record()

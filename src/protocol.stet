@@ -27,6 +27,7 @@ pub type Request =
   | groups(topic: Name)
   | lag(group: GroupId)
   | rewind(group: GroupId, to: Moment)
+  | rewind_to_start(group: GroupId)
   | forget(group: GroupId)
   | partitions(topic: Name)
   | limits(topic: Name)
@@ -54,6 +55,7 @@ pub fn parse(line: [u8]) -> Request? {
     })
     ["GROUPS", topic] => :groups(try Name.of(topic))
     ["LAG", topic, group] => :lag(try parse_group(topic, group))
+    ["REWIND", topic, group, "start"] => :rewind_to_start(try parse_group(topic, group))
     ["REWIND", topic, group, to] => :rewind(try parse_group(topic, group), try time.parse(to))
     ["FORGET", topic, group] => :forget(try parse_group(topic, group))
     ["PARTITIONS", topic] => :partitions(try Name.of(topic))

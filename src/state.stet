@@ -66,6 +66,8 @@ pub fn State.rewind(edit self, id: GroupId, time: Moment, guesses: [Offset] = []
   @groups.rewind(id, @topics.offsets_at(id.0, time, guesses))
 }
 
+pub fn State.rewind_to_start(edit self, id: GroupId) { @groups.rewind(id, @topics.starts(id.0)) }
+
 // Returns the topic's partitions whose oldest record may be removed, each with the offset of the
 // first record that a group still needs.
 pub fn State.removable(self, topic: Name, now: Moment) -> List<Place> {

@@ -229,4 +229,6 @@ test "a rewind is refused if a record from its time on is lost, even one that ti
 
   state.rewind(group, at(21))
   expect state.groups.offsets(group) == [3]
+  state.rewind_to_start(group)
+  expect state.groups.offsets(group) == [2]
 }

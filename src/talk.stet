@@ -96,6 +96,7 @@ fn Session.respond(edit self, edit connection: listener.Connection, request: Req
     :groups(topic) => protocol.listing(lag.of_topic(database.state(), topic))
     :lag(group) => protocol.listing(lag.of_group(database.state(), group))
     :rewind(group, to) => protocol.listing(rewind(group, to))
+    :rewind_to_start(group) => protocol.listing(rewind_to_start(group))
     :forget(group) => {
       database.change(rules.no_caller(), (state, _) => state.groups.forget(group))
       "OK\n"
@@ -185,6 +186,14 @@ fn rewind(group: GroupId, to: Moment) -> List<Text> {
   database.change(rules.no_caller(), (state, tx) => {
     tx.allow_when_full()
     state.rewind(group, to, guesses)
+    lag.of_group(state, group)
+  })
+}
+
+fn rewind_to_start(group: GroupId) -> List<Text> {
+  database.change(rules.no_caller(), (state, tx) => {
+    tx.allow_when_full()
+    state.rewind_to_start(group)
     lag.of_group(state, group)
   })
 }
