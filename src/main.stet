@@ -13,6 +13,7 @@ import ./consumer { Consumer }
 import ./coordinator { Door, Doorman, Timeouts }
 import ./groups { Groups }
 import ./state { State, database }
+import ./sweeper
 import ./talk
 
 // No request can commit or release without `Consumer.commit`'s checks.
@@ -47,7 +48,9 @@ fn run_listener(options: Options) {
     port => Console.line("listening on {options.listen.line_with_port(port)}"),
     connection => talk.handle_connection(edit connection, timeouts),
     talk.send_goodbye,
-    background: () => coordinator.run(timeouts),
+    background: () => {
+      _ = tasks.all(() => coordinator.run(timeouts), () => sweeper.run())
+    },
   )
   if not has_listened { tasks.quit(1) }
 }

@@ -1,8 +1,10 @@
 // These tests run the real main on a simulated network, disk and clock.
 import random
 import tasks
+import time
 import server/scenarios {
-  checkpoint, close, power_loss, send_sigterm, set_disk_fault, start, wait, write_bytes,
+  checkpoint, close, kill, move_clock, power_loss, send_sigterm, set_disk_fault, start, wait,
+  write_bytes,
 }
 import ./model { Model }
 import ./scenes { ask, ask_all, ask_last, ask_untimed }
@@ -735,6 +737,100 @@ test "an operator sees each partition's size, in bytes of keys and values" {
   })
 }
 
+// Gives removal the time that it's allowed, and returns the listing's lines.
+fn partitions(topic: Str) -> Text {
+  wait(2s)
+  ask("admin", "PARTITIONS {topic}").cut('\n').1 else panic("there's no such topic")
+}
+
+// Appends the records 10 ms apart or more, and returns their times.
+fn append_timed(topic: Str, records: [Str]) -> List<Text> {
+  records.map(record => {
+    wait(10ms)
+    place = ask("producer", "APPEND {topic} {record}").trim_prefix("OK ")
+    "{ask("producer", "READ {topic} {place} 1").words().get(5) else panic("a record has a time")}"
+  })
+}
+
+fn moment(text: Str) -> Moment { time.parse(text) else panic("{text} isn't a time") }
+
+test "records over the size limit go for good, and a new group begins with those that are left" {
+  with_server(() => {
+    expect ask("admin", "CREATE a 1") == "OK"
+    times = append_timed("a", ["k 1234"; 5])
+    expect ask("admin", "RETAIN a") == "OK - -" and partitions("a") == "0 0 5 25 - -"
+    expect ask("admin", "RETAIN a - 10") == "OK" and partitions("a") == "0 3 5 10 {times[2]} -"
+    expect ask_untimed("reader", "READ a 0 2 9\nREAD a 0 3 9\nREAD a 0 6 9")
+      == "ERR gone\nOK 2\nRECORD 0 3 k 1234\nRECORD 0 4 k 1234\nERR range"
+    expect ask("admin", "RETAIN a - 9") == "OK" and partitions("a") == "0 4 5 5 {times[3]} -"
+    expect ask("admin", "RETAIN a - -") == "OK" and partitions("a") == "0 4 5 5 {times[3]} -"
+
+    expect ask_untimed("w", "JOIN a g w\nPOLL 9 0")
+      == "OK 1 15000\nOK 2\nASSIGN 0 1 4\nRECORD 0 4 k 1234"
+    expect ask("admin", "GROUPS a") == "OK 1\ng 1 1 settled"
+  })
+}
+
+test "groups hold due records until they commit them or are forgotten, even after a crash" {
+  with_server(() => {
+    expect ask("admin", "CREATE b 1") == "OK"
+    times = append_timed("b", ["k 1234"; 4])
+    for name in ["y", "x"] {
+      expect ask(name, "JOIN b {name} m\nPOLL 9 0").count("RECORD") == 4
+    }
+
+    expect ask("admin", "RETAIN b - 0") == "OK" and partitions("b") == "0 0 4 20 - x"
+    expect ask("x", "COMMIT 0 1 3") == "OK" and ask("y", "COMMIT 0 1 1") == "OK"
+    close("y")
+    expect partitions("b") == "0 1 4 15 {times[0]} y"
+    expect ask("admin", "FORGET b y") == "OK" and partitions("b") == "0 3 4 5 {times[2]} x"
+    expect ask("x", "COMMIT 0 1 4") == "OK" and partitions("b") == "0 4 4 0 {times[3]} -"
+
+    kill()
+    start([])
+    close("admin")
+    expect ask("admin", "RETAIN b\nAPPEND b k next") == "OK - 0\nOK 0 4"
+    expect partitions("b") == "0 4 5 5 {times[3]} x"
+  })
+}
+
+test "an old record goes with no request, and times don't go back after that and a restart" {
+  with_server(() => {
+    expect ask("admin", "CREATE c 1\nRETAIN c 3000 -") == "OK\nOK"
+    times = append_timed("c", ["k v"])
+    wait(1s)
+    expect ask_untimed("admin", "READ c 0 0 9") == "OK 1\nRECORD 0 0 k v"
+    wait(4s)
+    expect ask("admin", "READ c 0 0 9\nREAD c 0 1 9") == "ERR gone\nOK 0"
+    expect partitions("c") == "0 1 1 0 {times[0]} -"
+
+    power_loss()
+    move_clock(-1h)
+    start([])
+    expect ask("later", "APPEND c k w\nREAD c 0 1 9") == "OK 0 1\nOK 1\nRECORD 0 1 {times[0]} k w"
+  })
+}
+
+test "a rewind that would miss a removed record is refused, and changes nothing" {
+  with_server(() => {
+    expect ask("admin", "CREATE d 2") == "OK"
+    lost = append_timed("d", ["bob 1", "ann 2", "ann 3"])[1]
+    expect ask("m", "JOIN d g m\nPOLL 9 0\nCOMMIT 0 1 1\nCOMMIT 1 1 2").ends_with("\nOK\nOK")
+    expect ask("admin", "RETAIN d - 4") == "OK"
+    expect partitions("d") == "0 0 1 4 - -\n1 1 2 4 {lost} -"
+
+    expect ask("admin", "REWIND d g {lost}\nREWIND d no {lost}") == "ERR gone\nERR missing"
+    expect ask("m", "COMMIT 1 1 2") == "OK"
+    expect ask("admin", "REWIND d g {time.format(moment(lost) + 1ms)}")
+      == "OK 2\n0 1 1 0 m#1\n1 1 2 1 m#1"
+    expect ask("m", "COMMIT 1 1 2") == "ERR stale"
+
+    expect ask("admin", "REWIND d g start") == "OK 2\n0 0 1 1 m#1\n1 1 2 1 m#1"
+    expect ask_untimed("m", "POLL 9 0")
+      == "OK 4\nASSIGN 0 3 0\nASSIGN 1 3 1\nRECORD 0 0 bob 1\nRECORD 1 1 ann 3"
+  })
+}
+
 // A data folder that was written by the last release without limits. Topic e has "k é" three times.
 // The first of f's two partitions has "d 1" and "d 22", and its group g has committed one of them.
 const before_limits = embed "../test/before_limits/"
@@ -750,12 +846,18 @@ test "an older release's data opens with no limits, and the right sizes" {
   with_older_data(() => {
     start([])
     expect ask("admin", "RETAIN e\nPARTITIONS e") == "OK - -\nOK 1\n0 0 3 9 - -"
+    expect ask("admin", "RETAIN e - 3") == "OK"
+    expect partitions("e") == "0 2 3 3 2027-01-06T08:08:43.921Z -"
     expect ask("admin", "APPEND f d 333\nAPPEND f a 1") == "OK 0 2\nOK 1 0"
 
     power_loss()
     start([])
     expect ask("later", "PARTITIONS f") == "OK 2\n0 0 3 9 - -\n1 0 1 2 - -"
     expect ask("later", "LAG f g") == "OK 2\n0 1 3 2 -\n1 0 1 1 -"
+
+    close("admin")
+    expect ask("admin", "RETAIN f 86400000 -") == "OK"
+    expect partitions("f") == "0 1 3 7 2027-01-06T08:08:43.944Z g\n1 0 1 2 - -"
   })
 }
 

@@ -101,7 +101,7 @@ fn Session.respond(edit self, edit connection: listener.Connection, request: Req
       database.change(rules.no_caller(), (state, _) => state.groups.forget(group))
       "OK\n"
     }
-    :partitions(topic) => protocol.listing(history.of_topic(database.state(), topic))
+    :partitions(topic) => protocol.listing(history.of_topic(database.state(), topic, Clock.now()))
     :limits(topic) => protocol.limits_reply(database.state().topics.limits(topic))
     :retain(topic, limits) => {
       database.change(rules.no_caller(), (state, tx) => {

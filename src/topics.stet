@@ -113,6 +113,8 @@ pub fn Topics.limits(self, topic: Name) -> Limits {
   @retention.get(topic) else Limits {}
 }
 
+pub fn Topics.with_limits(self) -> List<Name> { @retention.all().keys() }
+
 pub fn Topics.set_limits(edit self, topic: Name, limits: Limits) {
   if not @has(topic) { fail Rejection.missing }
   if limits == Limits {} { @retention.remove(topic) } else { @retention.put(topic, limits) }
