@@ -12,8 +12,8 @@ pub fn Limits.is_due(self, time: Moment, bytes: Size, now: Moment) -> Bool {
     or (@bytes is some(limit) and bytes > limit)
 }
 
-// How much removing one change may do, since other writers wait for it. It's counted in bytes, and
-// the record that uses it up is still removed, so that a large one can't block its partition.
+// How much removing one change may do, since other writers wait for it. It's counted in bytes read,
+// and the record that uses it up is still removed, so that a large one can't block its partition.
 pub type Effort = Int
 
 // Handling a row at all takes about as long as a kilobyte of its contents does.

@@ -242,29 +242,46 @@ pub fn Topics.due_partitions(self, topic: Name, now: Moment) -> List<Partition> 
 
 // Removes a partition's due records before `stop`, oldest first, until the effort is spent.
 pub fn Topics.remove_due(edit self, topic: Name, stop: Place, now: Moment, edit effort: Effort) {
+  if effort <= 0 { return }
   partition = stop.partition
-  while effort > 0
-      and @start(topic, partition) < stop.offset
-      and @is_oldest_due(topic, partition, now) {
-    effort -= retention.effort_for(@remove_oldest(topic, partition))
-  }
+  before = @tails.get((topic, partition)) else return
+  after = @skip_due(topic, stop, before, now, edit effort)
+  _ = @records.remove_range(
+    :between((topic, partition, before.start), (topic, partition, after.start))
+  )
+  @tails.put((topic, partition), after)
 }
 
-// Returns the record's size.
-fn Topics.remove_oldest(edit self, topic: Name, partition: Partition) -> Size {
-  tail = @tails.get((topic, partition)) else panic("the partition has a record")
-  was = tail.kept else panic("the partition has a record")
-  size = @record(topic, partition, tail.start).size()
-  start = tail.start + 1
-  kept: Kept? = if start < tail.end {
-    Kept { bytes: was.bytes - size, oldest_time: @record(topic, partition, start).time }
-  } else {
-    none
+// Returns the partition's tail as it will be once those records are gone.
+fn Topics.skip_due(
+  self,
+  topic: Name,
+  stop: Place,
+  before: Tail,
+  now: Moment,
+  edit effort: Effort,
+) -> Tail {
+  limits = @retention.get(topic) else return before
+  var bytes = before.kept?.bytes else return before
+  var removed_through = before.removed_through
+  for start in before.start..before.end {
+    record = @record(topic, stop.partition, start)
+    may_go = effort > 0 and start < stop.offset and limits.is_due(record.time, bytes, now)
+    effort -= retention.effort_for(record.size())
+    if not may_go {
+      return Tail {
+        ..before,
+        start,
+        removed_through,
+        kept: Kept { bytes, oldest_time: record.time },
+      }
+    }
+
+    bytes -= record.size()
+    removed_through = record.time
   }
 
-  @records.remove((topic, partition, tail.start))
-  @tails.put((topic, partition), Tail { ..tail, start, removed_through: was.oldest_time, kept })
-  size
+  Tail { ..before, start: before.end, removed_through, kept: none }
 }
 
 // How much more fits in one reply. The record that uses up the bytes is still sent, so that a large
