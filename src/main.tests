@@ -831,6 +831,17 @@ test "a rewind that would miss a removed record is refused, and changes nothing"
   })
 }
 
+test "appends remove as much as they add, so removal keeps up however many there are" {
+  with_server(() => {
+    expect ask("producer", "CREATE t 1\nRETAIN t - 20") == "OK\nOK"
+
+    // These are all answered before the sweeper's next turn. Only the last batch is over the limit.
+    batch = "APPEND t k 1234\n".repeat(each(1, 30)) + "TOPICS\n"
+    reply = ask("producer", batch.repeat(10) + "APPEND t k 1234\n".repeat(40) + "PARTITIONS t")
+    expect reply.lines().last()?.words().get(3) == "220"
+  })
+}
+
 // A data folder that was written by the last release without limits. Topic e has "k é" three times.
 // The first of f's two partitions has "d 1" and "d 22", and its group g has committed one of them.
 const before_limits = embed "../test/before_limits/"

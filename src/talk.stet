@@ -14,7 +14,8 @@ import ./member { Member }
 import ./names { Name }
 import ./protocol { Append, Request }
 import ./rejection { Rejection }
-import ./state { database }
+import ./retention { Effort }
+import ./state { State, database }
 import ./topics { Budget }
 
 const max_requests_per_change = 1_000
@@ -169,6 +170,7 @@ fn gather_commits(edit connection: listener.Connection, first: Commit) -> List<C
 // Saves all of the records or none, and returns a line of reply for each.
 fn append_all(appends: [Append]) -> Text {
   database.change(rules.no_caller(), (state, tx) => {
+    remove_share(edit state, appends, tx.now)
     var replies = ""
     for append in appends {
       place = state.topics.append(append.topic, append.key, append.value, tx.now)
@@ -177,6 +179,19 @@ fn append_all(appends: [Append]) -> Text {
 
     replies
   })
+}
+
+// The sweeper gets one turn for each of every producer's, so it couldn't keep up with many of them.
+// Appends therefore remove as much from their topic as they add, if that much may go.
+fn remove_share(edit state: State, appends: [Append], now: Moment) {
+  var efforts = Map<Name, Effort>()
+  for append in appends {
+    efforts.get_or_insert(append.topic, 0) += retention.effort_for(
+      append.key.size + append.value.size
+    )
+  }
+
+  for topic, edit effort in efforts { state.remove_due(topic, now, edit effort) }
 }
 
 // Returns the group's lag afterward.
