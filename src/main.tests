@@ -3,8 +3,8 @@ import random
 import tasks
 import time
 import server/scenarios {
-  checkpoint, close, kill, move_clock, power_loss, send_sigterm, set_disk_fault, start, wait,
-  write_bytes,
+  becomes_true, checkpoint, close, kill, move_clock, power_loss, send_sigterm, set_disk_fault,
+  start, wait, write_bytes,
 }
 import ./model { Model }
 import ./scenes { ask, ask_all, ask_last, ask_untimed }
@@ -839,6 +839,35 @@ test "appends remove as much as they add, so removal keeps up however many there
     batch = "APPEND t k 1234\n".repeat(each(1, 30)) + "TOPICS\n"
     reply = ask("producer", batch.repeat(10) + "APPEND t k 1234\n".repeat(40) + "PARTITIONS t")
     expect reply.lines().last()?.words().get(3) == "220"
+  })
+}
+
+test "one topic's backlog holds up neither requests nor another topic's removal" {
+  with_server(() => {
+    expect ask("admin", "CREATE a 1\nCREATE z 1\nAPPEND z k v") == "OK\nOK\nOK 0 0"
+    _ = ask_all("producer", List<Text>.filled(100, "APPEND a k " + "x".repeat(500_000)))
+    set_disk_fault(:slow(200ms))
+    expect ask_all("admin", ["RETAIN a - 0", "RETAIN z - 0"]) == ["OK", "OK"]
+
+    since = checkpoint()
+    wait(500ms)
+    expect ask("admin", "CREATE other 1") == "OK" and checkpoint().at - since.at < 1500
+    expect becomes_true(500ms, () => ask("admin", "READ z 0 0 0") == "ERR gone")
+    expect ask("admin", "READ a 0 99 0") == "OK 0"
+    expect becomes_true(10s, () => ask("admin", "READ a 0 99 0") == "ERR gone")
+  })
+}
+
+test "a thousand topics each lose their old records in time" {
+  set_time_limit(120s)
+  with_server(() => {
+    topics = List.filled_by(1000, i => "t{i}")
+    _ = ask_all("admin", topics.flat_map(it => ["CREATE {it} 1", "RETAIN {it} 3600000 -"]))
+    _ = ask_all("admin", topics.map(it => "APPEND {it} k v"))
+    move_clock(2h)
+    set_disk_fault(:slow(20ms))
+    wait(2s)
+    expect ask_all("admin", topics.map(it => "READ {it} 0 0 0")).all(it => it == "ERR gone")
   })
 }
 

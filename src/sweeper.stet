@@ -7,9 +7,12 @@ import ./names { Name }
 import ./retention { Effort }
 import ./state { database }
 
-const check_interval = 250ms
+const check_interval = 500ms
 const retry_delay = 1s
-const effort_per_change: Effort = 8 << 20
+
+// That's at most 4,096 records, or 256 topics, whose partitions and groups have to be looked at.
+const effort_per_change: Effort = 4 << 20
+const effort_per_topic: Effort = 16 << 10
 
 pub fn run() {
   while tasks.sleep(check_interval) is :woke {
@@ -46,6 +49,7 @@ fn sweep(topics: [Name]) -> Size? {
     var effort = effort_per_change
     for i, topic in topics {
       state.remove_due(topic, tx.now, edit effort)
+      effort -= effort_per_topic
       if effort <= 0 { return some(i + 1) }
     }
 
