@@ -1,10 +1,12 @@
 // These tests run the real main on a simulated network, disk and clock.
+import codec
 import random
+import sim
 import tasks
 import time
 import server/scenarios {
-  becomes_true, checkpoint, close, kill, move_clock, power_loss, send_sigterm, set_disk_fault,
-  start, wait, write_bytes,
+  becomes_true, checkpoint, close, kill, main_host, move_clock, power_loss, send_sigterm,
+  set_disk_fault, start, wait, write_bytes,
 }
 import ./model { Model }
 import ./scenes { ask, ask_all, ask_last, ask_untimed }
@@ -871,6 +873,69 @@ test "a thousand topics each lose their old records in time" {
   })
 }
 
+// Makes all of t's records due, and takes the action at any time until the sweeper's next turn is
+// over. There may be an append too, since that also removes records.
+fn race_with_removal(action: concurrent fn() -> Text) -> Text {
+  set_disk_fault(:slow(50ms))
+  (_, reply) = simulate(
+    only: [],
+    () => tasks.all(
+      () => {
+        expect ask("limiter", "RETAIN t - 0") == "OK"
+        if Sim.below(2) == 0 { expect ask("producer", "APPEND t a 5").starts_with("OK") }
+      },
+      () => {
+        wait(Duration.from_ms(Sim.below(14) * 50))
+        action()
+      },
+    ),
+  )
+
+  wait(2s)
+  reply
+}
+
+test "a rewind that races with a removal either replays every record or is refused" {
+  with_records(() => {
+    _ = read_past_a_later_record()
+    reply = race_with_removal(() => ask("operator", "REWIND t g 1970-01-01T00:00:00Z"))
+    heard = ask_untimed("ann", "POLL 9 0")
+    if reply == "ERR gone" {
+      expect not heard.contains("ASSIGN") and partitions("t").starts_with("0 3 3 0 ")
+    } else {
+      expect reply.starts_with("OK 2\n0 0 3 3 ")
+      expect ["0 0 d 1", "0 1 d 2", "0 2 d 4", "1 0 a 3"].all(it => heard.contains("RECORD {it}"))
+    }
+  })
+}
+
+test "a group that's created or rewound to the start during a removal holds what it begins with" {
+  with_records(() => {
+    is_new = each(true, false)
+    if not is_new { _ = read_past_a_later_record() }
+
+    request = if is_new { "JOIN t g ann" } else { "REWIND t g start" }
+    expect race_with_removal(() => ask("ann", request)).starts_with("OK ")
+    heard = ask("ann", "POLL 9 0")
+    for line in partitions("t").lines() {
+      [partition, first, end, ..] = line.words().list() else panic("a partition has a start")
+      expect heard.contains("ASSIGN {partition} {if is_new { 1 } else { 2 }} {first}")
+      expect heard.contains("RECORD {partition} {first} ") == (first != end)
+    }
+  })
+}
+
+test "once the limits are lifted, nothing more goes, even if a removal was on its way" {
+  with_records(() => {
+    seen = race_with_removal(() => {
+      expect becomes_true(1s, () => ask("operator", "RETAIN t") == "OK - 0")
+      ask_all("operator", ["RETAIN t - -", "READ t 0 0 0", "READ t 1 0 0"]).join("\n")
+    })
+
+    expect ask("admin", "RETAIN t - -\nREAD t 0 0 0\nREAD t 1 0 0") == seen
+  })
+}
+
 // A data folder that was written by the last release without limits. Topic e has "k é" three times.
 // The first of f's two partitions has "d 1" and "d 22", and its group g has committed one of them.
 const before_limits = embed "../test/before_limits/"
@@ -979,6 +1044,69 @@ test "whatever fails, a confirmed rewind is kept, and no earlier commit undoes a
     start([])
     expect ask("after", "GROUPS t") == "OK 1\ng {if was_saved { 4 } else { 0 }} 0 empty"
   })
+}
+
+test "whatever fails during a removal, it takes just what's due and passed, once the disk works" {
+  with_records(() => {
+    join("ann")
+    expect ask("ann", "POLL 9 0\nCOMMIT 0 1 1\nCOMMIT 1 1 1").ends_with("\nOK\nOK")
+    time = ask("ann", "READ t 0 0 1").words().get(5) else panic("a record has a time")
+    reply = simulate(() => {
+      confirmation = ask("operator", "RETAIN t - 1")
+      wait(1s)
+      confirmation
+    })
+
+    wait(3s)
+    expect ask("before", "RETAIN t") == "OK - 1" or reply != "OK"
+    seen = ask("before", "PARTITIONS t")
+    power_loss()
+    start([])
+    expect ask("after", "PARTITIONS t") == seen
+    if ask("after", "RETAIN t") == "OK - 1" {
+      expect seen == "OK 2\n0 1 2 2 {time} g\n1 1 1 0 {time} -"
+    } else {
+      expect seen == "OK 2\n0 0 2 4 - -\n1 0 1 2 - -"
+    }
+
+    expect ask_untimed("after", "JOIN t g bob\nPOLL 9 0").ends_with("\nRECORD 0 1 d 2")
+  })
+}
+
+test "whatever fails at the first start on older data, the sizes come out right" {
+  with_older_data(() => {
+    simulate(() => start([]))
+    power_loss()
+    start([])
+    expect ask("admin", "PARTITIONS e\nPARTITIONS f")
+      == "OK 1\n0 0 3 9 - -\nOK 2\n0 0 2 5 - -\n1 0 0 0 - -"
+  })
+}
+
+test "once appends have filled the disk, limits make room, and then any amount more fits" {
+  set_time_limit(120s)
+  var rng = random.new(1)
+  append = "APPEND t k " + codec.base64(List.filled_by(300_000, _ => u8(rng.below(256))))
+  with_server(() => {
+    main_host().edit_disk(disk => { disk.free_bytes = 40 << 20 })
+    expect ask("admin", "CREATE t 1") == "OK"
+
+    // The store finds a little more room as it tidies up, so this goes on until that's used too.
+    var count = 0
+    while becomes_true(20s, () => is_confirmed(append)) { count += 1 }
+
+    expect 10 < count < 100 and ask_last("refused", append) == "ERR unavailable"
+    expect ask("admin", "RETAIN t - 1000000") == "OK"
+    expect partitions("t").starts_with("0 {count - 2} {count} 800002 ")
+    expect becomes_true(10s, () => is_confirmed(append))
+    for i in 1..150 { expect ask("producer", append) == "OK 0 {count + i}" }
+  })
+}
+
+fn is_confirmed(append: Str) -> Bool {
+  reply = ask("producer", append)
+  close("producer")
+  reply.starts_with("OK ")
 }
 
 // ## Everything at once
