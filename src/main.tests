@@ -1115,7 +1115,7 @@ test "over the protocol, any order of requests and power failures agrees with a 
   set_time_limit(120s)
   scenarios.run(main, settings: scenes.arguments + ["--session-timeout", "1h"], () => {
     var model = Model(seed)
-    for _ in 0..60 { model.take_step() }
+    for _ in 0..75 { model.take_step() }
 
     model.expect_to_settle()
   })

@@ -2,7 +2,7 @@
 // what a client could, so it covers the code between a socket and the proved functions.
 import random
 import time
-import server/scenarios { close, power_loss, start, wait }
+import server/scenarios { close, move_clock, power_loss, start, wait }
 import ./scenes { ask }
 
 const partition_count = 3
@@ -15,14 +15,24 @@ const seats: Map<Text, Text> =
 // The server saved it between `sent` and `confirmed`.
 data Entry { text: Text, sent: Moment, confirmed: Moment }
 
+// The value is the text after the key and a space.
+fn Entry.size(self) -> Int { @text.size - 1 }
+
+// An age of an hour is passed only by a jump of the clock, so that no record is near the edge.
+const ages: List<Int?> = [none, none, 0, 3_600_000]
+
+data Limits { age_ms: Int? = none, bytes: Int? = none }
+
 // A partition that a member has been assigned.
 data Holding { member: Text, partition: Int, epoch: Int, next: Int, is_revoked: Bool = false }
 
 pub type Model {
   rng: random.Rng,
   logs: Map<(Text, Int), List<Entry>> = Map(),  // By topic and partition.
-  homes: Map<(Text, Text), Int> = Map(),        // The partition of each topic and key.
-  positions: Map<Text, List<Int>> = Map(),      // By topic and group, as in `seats`.
+  starts: Map<(Text, Int), Int> = Map(),        // The logs keep what's removed.
+  limits: Map<Text, Limits> = Map(),
+  homes: Map<(Text, Text), Int> = Map(),    // The partition of each topic and key.
+  positions: Map<Text, List<Int>> = Map(),  // By topic and group, as in `seats`.
   present: Set<Text> = Set(),
   current: List<Holding> = [],
   former: List<Holding> = [],  // Only of members that are still connected.
@@ -33,7 +43,11 @@ pub fn Model.new(seed: u64) -> Model {
   var model = Model { rng: random.new(seed) }
   for topic in topics {
     expect ask("admin", "CREATE {topic} {partition_count}") == "OK"
-    for partition in 0..partition_count { model.logs[(topic, partition)] = [] }
+    model.limits[topic] = Limits {}
+    for partition in 0..partition_count {
+      model.logs[(topic, partition)] = []
+      model.starts[(topic, partition)] = 0
+    }
   }
 
   model.append()
@@ -46,7 +60,7 @@ fn topic_of(group: Str) -> Text { group.cut(' ').0 }
 
 pub fn Model.take_step(edit self) {
   member = seats.keys()[@rng.below(seats.size)]
-  match @rng.below(24) {
+  match @rng.below(29) {
     0..=2 => @append()
     3..=11 => @poll(member, @rng.below(12))
     12..=18 => if not @current.is_empty() {
@@ -55,8 +69,15 @@ pub fn Model.take_step(edit self) {
     }
     19..=20 => @leave(member)
     21..=22 => if @positions.has(seats[member]) { @rewind(seats[member]) }
+    23..=24 => @set_limits(topic_of(seats[member]))
+    25 => move_clock(2h)
+    26 => if @positions.has(seats[member]) { @rewind_to_start(seats[member]) }
+    27 => if @positions.has(seats[member]) { @forget(seats[member]) }
     else => @lose_power()
   }
+
+  if @limits.any((_, limits) => limits != Limits {}) { wait(2s) }
+  for topic in topics { @expect_removal(topic) }
 
   if not @former.is_empty() {
     former = @former[@rng.below(@former.size)]
@@ -99,7 +120,7 @@ fn Model.poll(edit self, member: Str, limit: Int) {
   group = seats[member]
   if @present.add(member) {
     expect ask(member, "JOIN {group} {member}").starts_with("OK ")
-    _ = @positions.get_or_insert(group, List.filled(partition_count, 0))
+    _ = @positions.get_or_insert(group, @starts_of(topic_of(group)))
   }
 
   reply = ask(member, "POLL {limit} 0")
@@ -158,14 +179,86 @@ fn Model.leave(edit self, member: Str) {
 
 fn Model.rewind(edit self, group: Str) {
   to = @marks[@rng.below(@marks.size)]
-  for partition in 0..partition_count {
-    older = @logs[(topic_of(group), partition)].count(entry => entry.sent < to)
-    @positions[group][partition] = min(@positions[group][partition], older)
+  reply = ask("admin", "REWIND {group} {time.format(to)}")
+  targets = List.filled_by(partition_count, partition => {
+    Int(@logs[(topic_of(group), partition)].count(entry => entry.sent < to))
+  })
+
+  starts = @starts_of(topic_of(group))
+  if any partition in 0..partition_count { targets[partition] < starts[partition] } {
+    expect reply == "ERR gone"
+  } else {
+    @expect_rewind(group, targets, reply)
+  }
+}
+
+fn Model.rewind_to_start(edit self, group: Str) {
+  @expect_rewind(group, @starts_of(topic_of(group)), ask("admin", "REWIND {group} start"))
+}
+
+fn Model.expect_rewind(edit self, group: Str, targets: [Int], reply: Str) {
+  for partition, target in targets {
+    @positions[group][partition] = min(@positions[group][partition], target)
   }
 
   @former.append(@current.filter(it => seats[it.member] == group))
   @current.retain(it => seats[it.member] != group)
-  @expect_lag(group, ask("admin", "REWIND {group} {time.format(to)}"))
+  @expect_lag(group, reply)
+}
+
+fn Model.forget(edit self, group: Str) {
+  is_in_use = @present.any(member => seats[member] == group)
+  expect ask("admin", "FORGET {group}") == if is_in_use { "ERR in_use" } else { "OK" }
+  if not is_in_use { @positions.retain((other, _) => other != group) }
+}
+
+fn Model.starts_of(self, topic: Str) -> List<Int> {
+  List.filled_by(partition_count, partition => @starts[(topic, partition)])
+}
+
+fn Model.set_limits(edit self, topic: Str) {
+  bytes = if @rng.below(3) == 0 { none } else { some(Int(@rng.below(30))) }
+  limits = Limits { age_ms: ages[@rng.below(ages.size)], bytes }
+  words = [limits.age_ms, limits.bytes].map(limit => limit.map(it => "{it}") else "-")
+  expect ask("admin", "RETAIN {topic} {words[0]} {words[1]}") == "OK"
+  @limits[topic] = limits
+}
+
+// `kept` is what a partition has left.
+fn Limits.is_first_due(self, kept: [Entry]) -> Bool {
+  first = kept.first() else return false
+  (@age_ms is some(age) and (Clock.now() - first.confirmed).ms() > age)
+    or (@bytes is some(bytes) and kept.sum(entry => entry.size()) > bytes)
+}
+
+// Removes all that may go, and checks that the server has done just the same.
+fn Model.expect_removal(edit self, topic: Str) {
+  groups = @positions.keys().filter(group => topic_of(group) == topic).sorted()
+  for partition, line in ask("admin", "PARTITIONS {topic}").lines()[1..] {
+    log = @logs[(topic, partition)]
+    var first = @starts[(topic, partition)], holder: Text = "-"
+    while @limits[topic].is_first_due(log[first..]) {
+      if groups.first_where(group => @positions[group][partition] <= first) is some(group) {
+        holder = group.trim_prefix("{topic} ")
+        break
+      }
+
+      first += 1
+    }
+
+    removed_through = line.words().get(4) else panic("a partition has six columns")
+    bytes = log[first..].sum(entry => entry.size())
+    expect line == "{partition} {first} {log.size} {bytes} {removed_through} {holder}"
+    if first == 0 {
+      expect removed_through == "-"
+    } else {
+      last = log[first - 1]
+      expect time.parse(removed_through) is some(at) and last.sent <= at <= last.confirmed
+      expect ask("admin", "READ {topic} {partition} {first - 1} 1") == "ERR gone"
+    }
+
+    @starts[(topic, partition)] = first
+  }
 }
 
 fn Model.lose_power(edit self) {

@@ -3,6 +3,7 @@
 import exec
 import net
 import settings
+import tasks
 import server/listener
 
 const partition_count = 256
@@ -116,6 +117,46 @@ fn check_crowd(port: net.Port) {
   )
 }
 
+// Returns the topic's number of kept records, and their size.
+fn Client.measure(edit self, topic: Str) -> (Int, Int) {
+  var count = 0, bytes = 0
+  for line in @list("PARTITIONS {topic}") {
+    [some(start), some(end), some(size)] =
+      line.words().map(word => word.to_int())[1..4] else panic("not a partition: {line}")
+    count += end - start
+    bytes += size
+  }
+
+  (count, bytes)
+}
+
+// Removes the topic's whole history, while another topic's appends go on.
+fn check_backlog(port: net.Port, topic: Str) {
+  var operator = Client(port)
+  verify(operator.ask("RETAIN {topic} 0 -") == "OK", "limits are set")
+  deadline = Clock.monotonic() + 60s
+  while operator.measure(topic) != (0, 0) {
+    sent = Clock.monotonic()
+    verify(operator.ask("APPEND other k v").starts_with("OK "), "an append is confirmed")
+    verify(Clock.monotonic() - sent < 1s, "a backlog holds up no request for over a second")
+    verify(sent < deadline, "the backlog is removed")
+  }
+}
+
+fn check_removal(port: net.Port) {
+  var operator = Client(port)
+  verify(operator.ask("CREATE other 1") == "OK", "a topic is created")
+  verify(operator.measure("large") == (20, 20 * (1024 + max_value_size)), "the sizes add up")
+  verify(operator.measure("t").0 == record_count, "nothing goes without limits")
+  for group in ["readers", "crowd"] {
+    // The server may not have noticed yet that the members have gone.
+    while operator.ask("FORGET t {group}") == "ERR in_use" { _ = tasks.sleep(10ms) }
+  }
+
+  check_backlog(port, "t")
+  check_backlog(port, "large")
+}
+
 fn main() {
   port = settings.port("PORT") else panic("PORT isn't set")
   killed = start_server(port)
@@ -126,5 +167,6 @@ fn main() {
   check_order(port)
   check_largest_records(port)
   check_crowd(port)
+  check_removal(port)
   verify(exec.stop(server, :term, 10s) is :exited(0), "the server stops cleanly")
 }
