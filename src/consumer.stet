@@ -35,7 +35,15 @@ pub fn Consumer.new(group: GroupId, member: MemberId) -> Consumer {
 pub fn Consumer.poll(edit self, state: State, limit: RecordLimit) -> List<Event> {
   claim @group == old @group and @member == old @member
   claim if state.is_valid() and (old self).is_within(state.topics) {
-    succeeds == state.groups.has_member(@group, @member) and @is_within(state.topics)
+    @is_within(state.topics) and if succeeds { state.groups.has_member(@group, @member) }
+  }
+
+  // A member never finds that its next record has been removed.
+  claim if state.is_valid()
+      and (old self).is_within(state.topics)
+      and (old self).is_ahead_of(state.groups) {
+    succeeds == state.groups.has_member(@group, @member)
+      and if succeeds { @is_ahead_of(state.groups) }
   }
 
   // **Polls.** A member hears only of its own partitions, and gets their records with no gap.
@@ -131,7 +139,12 @@ fn Consumer.read(
   claim @group == old @group and @member == old @member
   claim if (old self).is_within(state.topics) {
     @is_within(state.topics)
-      and if every p in partitions { p < (state.topics.size_of(@group.0) else 0) } { succeeds }
+      and if every p in partitions {
+        p < (state.topics.size_of(@group.0) else 0)
+          and ((old self).next(p) else 0) >= state.topics.start(@group.0, p)
+      } {
+        succeeds
+      }
   }
 
   claim if succeeds {
@@ -246,6 +259,9 @@ pub fn Consumer.commit(self, edit state: State, commit: Commit) {
     state.groups.is_within(state.topics)
   }
 
+  // Nor can it let a record be removed that the member has yet to be sent.
+  claim if @is_ahead_of((old state).groups) { @is_ahead_of(state.groups) }
+
   Place { partition, offset } = commit.place
   cursor = @cursors.get(partition) else fail Rejection.stale
   if cursor.epoch != commit.epoch { fail Rejection.stale }
@@ -290,6 +306,13 @@ spec fn Consumer.next(self, partition: Partition) -> Int? { (try @cursors.get(pa
 
 spec fn Consumer.is_within(self, log: Topics) -> Bool {
   every partition, cursor in @cursors { cursor.next <= log.end(@group.0, partition) }
+}
+
+// In the partitions that it holds, the group's position hasn't passed its next record.
+spec fn Consumer.is_ahead_of(self, groups: Groups) -> Bool {
+  every partition, cursor in @cursors {
+    if @holds(groups, partition) { (groups.position(@group, partition) else 0) <= cursor.next }
+  }
 }
 
 spec fn Consumer.owns(self, groups: Groups, partition: Partition) -> Bool {

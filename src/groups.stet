@@ -37,14 +37,26 @@ pub fn Groups.offsets(self, id: GroupId) -> List<Offset> {
 
 // Returns, for each of the topic's partitions, the lowest of the groups' positions and its end.
 pub fn Groups.passed_by_all(self, topic: Name, take ends: List<Offset>) -> List<Offset> {
+  claim if succeeds {
+    every group: Name { @is_past((topic, group), result) }
+  }
+
   var lowest = ends
-  for row in @positions.all().under(topic) {
-    for partition, offset in row.value().offsets {
-      lowest[partition] = min(lowest[partition], offset)
-    }
+  ids = @of_topic(topic)
+  for done, id in ids {
+    invariant every earlier in ids[..done] { @is_past(earlier, lowest) }
+
+    offsets = @offsets(id)
+    lowest = List.filled_by(lowest.size, i => min(lowest[i], offsets[i]))
   }
 
   lowest
+}
+
+spec fn Groups.is_past(self, id: GroupId, offsets: [Offset]) -> Bool {
+  every partition in 0..offsets.size {
+    if @position(id, partition) is some(position) { position >= offsets[partition] }
+  }
 }
 
 // Whether the lease is that of the partition's current owner.
@@ -323,14 +335,19 @@ pub spec fn Groups.hands_over_in_order(self, before: Groups) -> Bool {
   }
 }
 
-// A position goes forward only in a group that has members. It goes back, or is deleted, only if
-// the partition's lease ends too, so that no commit from before can undo that.
-pub spec fn Groups.moves_in_order(self, before: Groups) -> Bool {
+// A position begins at its partition's start, and goes forward only in a group that has members. It
+// goes back, or is deleted, only if the partition's lease ends too, so that no commit from before
+// can undo that.
+pub spec fn Groups.moves_in_order(self, before: Groups, log: Topics) -> Bool {
   every id: GroupId, lease: Lease {
-    spec was = before.position(id, lease.partition) else 0
-    spec now = @position(id, lease.partition) else 0
-    (if now > was { before.rosters.row(id) is not none })
-      and (if now < was { not (before.honors(id, lease) and @honors(id, lease)) })
+    spec ends_lease = not (before.honors(id, lease) and @honors(id, lease))
+    match (before.position(id, lease.partition), @position(id, lease.partition)) {
+      (some(was), some(now)) =>
+        (if now > was { before.rosters.row(id) is not none }) and (if now < was { ends_lease })
+      (some(_), none) => ends_lease
+      (none, some(now)) => now == log.start(id.0, lease.partition)
+      (none, none) => true
+    }
   }
 }
 
@@ -341,7 +358,15 @@ pub spec fn Groups.is_within(self, log: Topics) -> Bool {
   }
 }
 
-// The same of just the positions that have moved since `before`, which is quick to check.
+// **Held records.** No position is before its partition's start, so a group has all that it hasn't
+// finished with.
+pub spec fn Groups.has_all_it_needs(self, log: Topics) -> Bool {
+  every id: GroupId, partition: Partition {
+    if @position(id, partition) is some(position) { position >= log.start(id.0, partition) }
+  }
+}
+
+// `is_within`, of just the positions that have moved since `before`, which is quick to check.
 pub fn Groups.moves_within(self, before: Groups, log: Topics) -> Bool {
   @positions.all_changes(before.positions, (id, was, now) => {
     row = now else return true

@@ -30,21 +30,32 @@ pub State is saved_state.Stored {
       proved require if before.is_valid() and is_within_log { after.is_valid() }
       proved require after.topics.is_no_shorter_than(before.topics)
       proved require after.groups.hands_over_in_order(before.groups)
-      proved require after.groups.moves_in_order(before.groups)
+      proved require after.groups.moves_in_order(before.groups, after.topics)
+      proved require if before.is_valid() { after.removes_in_order(before, tx.now) }
     }
   }
 }
 
 // `guesses` only make it faster. They're what a search of an earlier state found.
 pub fn State.rewind(edit self, id: GroupId, time: Moment, guesses: [Offset] = []) {
+  // It's refused, and changes nothing, exactly if a partition has lost a record from that time on.
+  claim if (old self).is_valid() {
+    succeeds
+      == ((old @groups).has(id) and every partition in 0..(@topics.size_of(id.0) else 0) {
+        @topics.has_lost_only_before(id.0, partition, time)
+      })
+  }
+
+  claim if fails { identical(self, old self) }
+
   // **Rewinds.** Of the records that the group had finished with, it reads again just those from
   // that time on.
   claim if succeeds and (old self).is_valid() {
     every partition: Partition {
       if (old @groups).position(id, partition) is some(before) {
         @groups.position(id, partition) is some(after)
-          and after <= before
-          and every offset in 0..before {
+          and @topics.start(id.0, partition) <= after <= before
+          and every offset in @topics.start(id.0, partition)..before {
             @topics.record_at(id.0, partition, offset) is some(record)
               and (record.time >= time) == (offset >= after)
           }
@@ -66,11 +77,40 @@ pub fn State.rewind(edit self, id: GroupId, time: Moment, guesses: [Offset] = []
   @groups.rewind(id, @topics.offsets_at(id.0, time, guesses))
 }
 
-pub fn State.rewind_to_start(edit self, id: GroupId) { @groups.rewind(id, @topics.starts(id.0)) }
+pub fn State.rewind_to_start(edit self, id: GroupId) {
+  claim if (old self).is_valid() { succeeds == (old @groups).has(id) }
+  claim if succeeds and (old self).is_valid() {
+    every partition: Partition {
+      if (old @groups).position(id, partition) is not none {
+        @groups.position(id, partition) == @topics.start(id.0, partition)
+      }
+    }
+  }
+
+  claim if succeeds {
+    every lease: Lease {
+      not ((old @groups).honors(id, lease) and @groups.honors(id, lease))
+    }
+  }
+
+  claim @groups.differs_only_in(old @groups, id)
+
+  @groups.rewind(id, @topics.starts(id.0))
+}
 
 // Returns the topic's partitions whose oldest record may be removed, each with the offset of the
 // first record that a group still needs.
 pub fn State.removable(self, topic: Name, now: Moment) -> List<Place> {
+  claim if succeeds {
+    every stop in result {
+      every group: Name {
+        if @groups.position((topic, group), stop.partition) is some(position) {
+          stop.offset <= position
+        }
+      }
+    }
+  }
+
   due = @topics.due_partitions(topic, now)
   if due.is_empty() { return [] }
 
@@ -82,11 +122,32 @@ pub fn State.removable(self, topic: Name, now: Moment) -> List<Place> {
 
 // Removes the topic's records that are due and that every group is past, until the effort is spent.
 pub fn State.remove_due(edit self, topic: Name, now: Moment, edit effort: Effort) {
-  for stop in @removable(topic, now) { @topics.remove_due(topic, stop, now, edit effort) }
+  claim @follows_removal(old self, now)
+
+  for stop in @removable(topic, now) {
+    invariant @follows_removal(old self, now)
+
+    @topics.remove_due(topic, stop, now, edit effort)
+  }
+}
+
+// What any number of removals may do.
+pub spec fn State.follows_removal(self, before: State, now: Moment) -> Bool {
+  identical(@groups, before.groups)
+    and @topics.is_trimmed_from(before.topics)
+    and if before.is_valid() { @is_valid() and @removes_in_order(before, now) }
+}
+
+// A record goes only if it was due, and every group was past it, when the change began.
+spec fn State.removes_in_order(self, before: State, now: Moment) -> Bool {
+  @topics.loses_only_due(before.topics, now) and before.groups.has_all_it_needs(@topics)
 }
 
 pub spec fn State.is_valid(self) -> Bool {
-  @topics.is_valid() and @groups.has_partitions_of(@topics) and @groups.is_within(@topics)
+  @topics.is_valid()
+    and @groups.has_partitions_of(@topics)
+    and @groups.is_within(@topics)
+    and @groups.has_all_it_needs(@topics)
 }
 
 pub proof fn new_state_is_valid() { claim State {}.is_valid() }

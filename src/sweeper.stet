@@ -47,7 +47,10 @@ fn sweep(topics: [Name]) -> Size? {
   database.change(rules.no_caller(), (state, tx) => {
     tx.allow_when_full()
     var effort = effort_per_change
+    spec before = state
     for i, topic in topics {
+      invariant state.follows_removal(before, tx.now)
+
       state.remove_due(topic, tx.now, edit effort)
       effort -= effort_per_topic
       if effort <= 0 { return some(i + 1) }

@@ -184,6 +184,8 @@ fn append_all(appends: [Append]) -> Text {
 // The sweeper gets one turn for each of every producer's, so it couldn't keep up with many of them.
 // Appends therefore remove as much from their topic as they add, if that much may go.
 fn remove_share(edit state: State, appends: [Append], now: Moment) {
+  claim state.follows_removal(old state, now)
+
   var efforts = Map<Name, Effort>()
   for append in appends {
     efforts.get_or_insert(append.topic, 0) += retention.effort_for(
@@ -191,7 +193,11 @@ fn remove_share(edit state: State, appends: [Append], now: Moment) {
     )
   }
 
-  for topic, edit effort in efforts { state.remove_due(topic, now, edit effort) }
+  for topic, edit effort in efforts {
+    invariant state.follows_removal(old state, now)
+
+    state.remove_due(topic, now, edit effort)
+  }
 }
 
 // Returns the group's lag afterward.
