@@ -33,10 +33,15 @@ type SessionTimeout = Duration where 100ms <= it <= 1h
 
 // This finds work only at the first start on an older release's data, whose disk may well be full.
 fn measure_old_partitions() {
-  database.change(rules.no_caller(), (state, tx) => {
-    tx.allow_when_full()
-    state.topics.measure()
-  })
+  tasks.isolated(count_frozen: false, () => {
+    database.change(rules.no_caller(), (state, tx) => {
+      tx.allow_when_full()
+      state.topics.measure()
+    })
+  }) catch tasks.StopReport(stop) {
+    Log.line("can't add up the partitions' sizes: {stop}")
+    tasks.quit(if stop.code == "damaged_row" { 4 } else { 1 })
+  }
 }
 
 fn run_listener(options: Options) {

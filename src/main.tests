@@ -1083,6 +1083,12 @@ test "whatever fails at the first start on older data, the sizes come out right"
   })
 }
 
+fn is_confirmed(append: Str) -> Bool {
+  reply = ask("producer", append)
+  close("producer")
+  reply.starts_with("OK ")
+}
+
 test "once appends have filled the disk, limits make room, and then any amount more fits" {
   set_time_limit(120s)
   var rng = random.new(1)
@@ -1103,10 +1109,26 @@ test "once appends have filled the disk, limits make room, and then any amount m
   })
 }
 
-fn is_confirmed(append: Str) -> Bool {
-  reply = ask("producer", append)
-  close("producer")
-  reply.starts_with("OK ")
+test "a damaged record that's due is left where it is, and the server goes on" {
+  sim.allow_panics(2)  // The store stops each try to read it.
+  var rng = random.new(1)
+  append = "APPEND t k " + codec.base64(List.filled_by(300_000, _ => u8(rng.below(256))))
+  with_server(() => {
+    expect ask("producer", "CREATE t 1") == "OK"
+    for i in 0..30 { expect ask("producer", append) == "OK 0 {i}" }
+
+    send_sigterm()
+    main_host().edit_disk(disk => {
+      for path, edit bytes in disk.files {
+        if path.ends_with(".table") and bytes.size > 300_000 { bytes[200_000] ^= 1 }
+      }
+    })
+
+    start([])
+    since = checkpoint()
+    expect ask("admin", "RETAIN t - 0") == "OK"
+    expect partitions("t").starts_with("0 0 30 ") and since.was_logged("can't remove records yet")
+  })
 }
 
 // ## Everything at once

@@ -18,6 +18,7 @@ pub fn run() {
   while tasks.sleep(check_interval) is :woke {
     // A change that can't read a record is stopped, which mustn't end the server.
     tasks.isolated(count_frozen: false, () => catch_up()) catch e {
+      if tasks.is_canceled() { return }
       Log.line("can't remove records yet: {e}")
       if tasks.sleep(retry_delay) is not :woke { return }
     }
