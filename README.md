@@ -1,6 +1,6 @@
 # partlog
 
-A TCP log server. Producers append keyed records to a topic's partitions, and consumers join named groups that share those partitions out. Each group reads the whole history at its own pace. Operators can see a group's lag, or rewind it to a time.
+A TCP log server. Producers append keyed records to a topic's partitions, and consumers join named groups that share those partitions out. Each group reads the history at its own pace. Operators can see a group's lag, rewind it to a time, and limit a topic's history by age and size.
 
     stet build
     tmp/main --listen 127.0.0.1:7000 --data data
@@ -43,7 +43,11 @@ A request is one line of UTF-8, with single spaces between its words. Replies co
 | `GROUPS topic` | A listing of `group lag members status`. The status is `empty`, `rebalancing` or `settled`. |
 | `LAG topic group` | A listing of `partition position end lag owner`. The owner is `name#member-id`, or `-`. |
 | `REWIND topic group time` | Moves the group back to its first records from that RFC 3339 time on, and replies as `LAG` does. |
+| `REWIND topic group start` | The same, to each partition's start. |
 | `FORGET topic group` | `OK`. It deletes the positions of a group that has no members. |
+| `RETAIN topic age-ms bytes` | `OK`, once the limits are on disk. Each is a whole number, or `-` for none. |
+| `RETAIN topic` | `OK age-ms bytes`. A topic begins with `- -`. |
+| `PARTITIONS topic` | A listing of `partition start end bytes removed-through holder` (see Removing old records) |
 
 | Event | What a member does |
 |-|-|
@@ -66,17 +70,32 @@ Commits and releases that you send without waiting share a sync too, and each ge
 | `joined`, `not_joined`, `evicted` | The connection is already a member, isn't one yet, or no longer is. |
 | `stale` | You don't own that partition in that epoch. Poll to find out what you do own. |
 | `range` | A read starts past the end, or a commit goes back or past what you were sent. |
+| `gone` | A read starts before the partition's start, or a rewind would miss a record that was removed. |
 | `too_many` | A quota is used up. |
 | `unavailable`, `unsure` | The server is out of room, or its disk failed. After `unsure`, the request may have taken effect, and so may those that shared its sync. |
 
 The server closes the connection after `bad`, `evicted`, `unavailable`, `unsure` and any refused append, so that later appends can't overtake it.
 
-**Limits.** A name is 1 to 64 letters, digits, dots, dashes or underscores. A key is 1 to 1,024 bytes, all above the space character, and a value is up to 512 KiB with no CR or LF. There may be 1,000 topics, each with 256 partitions and 1,000 groups, and a group may have 1,000 members. A reply has at most 10,000 records, and stops after about a megabyte of them. A poll waits 10 seconds at most.
+**Limits.** A name is 1 to 64 letters, digits, dots, dashes or underscores. A key is 1 to 1,024 bytes, all above the space character, and a value is up to 512 KiB with no CR or LF. There may be 1,000 topics, each with 256 partitions and 1,000 groups, and a group may have 1,000 members. A reply has at most 10,000 records, and stops after about a megabyte of them. A poll waits 10 seconds at most. An age limit is 0 to 10^12 ms, and a size limit 0 to 10^15 bytes.
+
+## Removing old records
+A record's size is the bytes of its key and value. It's *due* if it's more than `age-ms` old, or if it and the later records of its partition add up to more than `bytes`. The server removes due records, oldest first, once every group of the topic has committed past them. So a group that nobody reads any more holds its records until you `FORGET` it, and a topic with no groups keeps only what its limits allow. An append is never refused for being over a limit.
+
+Removal takes up to two seconds, or longer for a large backlog. Appends to a topic with limits do some of that work, so that it keeps up with them. The disk space comes back a little later, and the files may take two or three times the size of what's kept.
+
+A partition's *start* is the offset of its oldest kept record, or its end if it has none. Offsets never change, and a new group begins at the starts. In `PARTITIONS`, `bytes` is the size of what's kept, and `removed-through` is the time of the last record that was removed, or `-`. If the oldest record is due, `holder` is the first group by name whose position is at it, and otherwise it's `-`. A rewind to a time is refused, and changes nothing, unless that time is after every partition's `removed-through`.
+
+If appends have filled the disk, `RETAIN` and removal still work, and appends resume once the space is back. That relies on a reserve, which the store frees when the disk fills. If another program takes that space too, you have to free some yourself. A damaged record can't be removed, and holds up other removals and its topic's appends, so restore it from a backup.
+
+The first start on data from a release without `RETAIN` reads every record, to add up the sizes. That release can't open the folder afterward, so take a backup first.
 
 ## How sure it is
 **Proved of every change to the store,** whichever request or background job makes it (src/state.stet):
-- No saved record is changed or removed, and no topic's number of partitions changes.
-- A partition's records have no gaps, and their times never go back. All of a key's records are in one partition.
+- No saved record is changed, and no topic's number of partitions changes.
+- A record is removed only if it's due under the limits that were saved when the change began, and every group of its topic is past it. A partition's start and end never go back.
+- No group's position is before its partition's start, and a new group begins there.
+- A partition's records have no gaps from its start to its end, and their times never go back, even once it has been emptied. All of a key's records are in one partition.
+- The size that's saved for a partition is that of its records, and its `removed-through` is no earlier than any record that it has lost.
 - While a group has members, an epoch never goes back, and each new owner gets a later one. A member that stays loses a partition only after the server has decided to ask for it.
 - A position goes forward only in a group that has members. If it goes back, the partition's epoch ends in the same change.
 
@@ -84,19 +103,19 @@ The server closes the connection after `bad`, `evicted`, `unavailable`, `unsure`
 - *Owners.* Two members never both own a partition. Once a group has settled, every partition belongs to a member, and shares differ by at most one.
 - *Joins and departures.* A join adds just that member, and only a quota can refuse it. A departure removes just those who left, and an eviction just those who are late. None of them takes a partition from a member that stays, moves a position or touches another group.
 - *Moves.* At each of those, no balanced plan would move fewer partitions from their current owners. An owner is asked to release only what has to move, and its deadline is never put off.
-- *Polls.* A member hears only of partitions that it owns, and gets each `ASSIGN` and `REVOKE` that it's due. `ASSIGN` gives the group's position, and the log's own records follow from there, with no gap or repeat in that epoch. A poll keeps to its limit, and unless that's 0, returns a record if the member may read one.
+- *Polls.* A member hears only of partitions that it owns, and gets each `ASSIGN` and `REVOKE` that it's due. `ASSIGN` gives the group's position, and the log's own records follow from there, with no gap or repeat in that epoch. A poll keeps to its limit, and unless that's 0, returns a record if the member may read one. It never finds a member's next record removed, so long as the group's position hasn't passed that record, which the member's own polls and commits keep true.
 - *Commits.* A commit or release is accepted exactly when it's from the current owner in the current epoch, and lies between the group's position and the end of what that member's polls returned. It changes no other position, and ends no other lease. No request commits or releases by another way.
-- *Rewinds.* A rewind moves each position back to the partition's first record from that time on, and never forward, whatever was appended or committed meanwhile. It ends every epoch in the group, so an earlier commit can't undo it, and touches no other group. No request rewinds by another way.
-- *Records.* An append goes after every earlier record with its key. A read returns the log's own records in order, with none left out.
+- *Rewinds.* A rewind to a time is refused, with nothing changed, exactly when there's no such group or a partition's `removed-through` is at or after that time. Otherwise it moves each position back to the partition's first record from that time on, and never forward, whatever was appended, committed or removed meanwhile. A rewind to `start` moves each to its partition's start. Either ends every epoch in the group, so an earlier commit can't undo it, and touches no other group. No request rewinds by another way.
+- *Records.* An append goes after every earlier record with its key. A read returns the log's own records in order, with none left out, and is refused if it begins before the start.
 
-**Checked on every write:** no position is past its partition's end. A commit is proved to pass that check if its member has been sent nothing past the end, which each poll is proved to keep true.
+**Checked on every write:** no position is past its partition's end. A commit is proved to pass that check if its member has been sent nothing past the end, which each poll is proved to keep true. Each removal also checks that the range that it gives the store holds just the records that it chose.
 
-**Where the proofs stop.** They take the store's tables on trust. The order and gaps of records are proved from an empty data folder on, and nothing checks what's already in one. The claims about polls and commits are about one call each, so it's only tested that a connection keeps its place from one call to the next, and sends the client what a poll returned, and that commits which share a sync are each made and answered in their turn. Nothing proves that a group ever settles. The claims take the partition that a key goes to from the code, and it's only tested that that's the CRC-32.
+**Where the proofs stop.** They take the store's tables on trust. The order, gaps and sizes of records are proved from an empty data folder on, and nothing checks what's already in one. The claims about polls and commits are about one call each, so it's only tested that a connection keeps its place from one call to the next, and sends the client what a poll returned, and that commits which share a sync are each made and answered in their turn. Nothing proves that a group ever settles, or that a due record is ever removed. The claims take the partition that a key goes to from the code, and it's only tested that that's the CRC-32.
 
-**Only tested:** everything else. That includes the protocol and its limits, that each request reaches the right function with the right arguments, the timeouts, that members who answer at once settle on a slow disk, that a departure is noticed, that partitions take turns, the lag reports, and that confirmed appends, commits and rewinds survive crashes and power failures. Two models check the rules over random steps, one of them through the protocol. No test covers the reserve that lets commits and rewinds through when the disk is nearly full.
+**Only tested:** everything else. That includes the protocol and its limits, that each request reaches the right function with the right arguments, the timeouts, that members who answer at once settle on a slow disk, that a departure is noticed, that partitions take turns, the lag and `PARTITIONS` reports, and that confirmed appends, commits, rewinds and limits survive crashes and power failures. It also includes that removal happens in time, keeps up with appends, holds up no request and makes room on a full disk, and that older data gets its sizes. Two models check the rules over random steps, one of them through the protocol. No test covers the reserve that lets commits and rewinds through when the disk is nearly full.
 
 ## Where things are
-- **topics** has the log, and **groups** has each group's positions and roster. Both are in the one store, **state**, which has the rules for every change.
+- **topics** has the log, with its parts **sizes** and **removal**, and **groups** has each group's positions and roster. Both are in the one store, **state**, which has the rules for every change.
 - **balance** plans who should own what, **fewest_moves** proves that plan the shortest, and **roster** hands partitions over.
-- **consumer** works out what a member is due, and **lag** makes the operators' reports.
-- **talk**, **protocol** and **member** serve a connection, and **coordinator** removes members in the background.
+- **consumer** works out what a member is due, **retention** says which records are due, and **lag** and **history** make the operators' reports.
+- **talk**, **protocol** and **member** serve a connection, and in the background **coordinator** removes members and **sweeper** removes records.
