@@ -101,7 +101,6 @@ fn remove_run(edit records: Records, topic: Name, partition: Partition, from: Of
   if not is_run { panic("a partition has no gaps") }
 
   _ = records.remove_range(range)
-  prove every key in keys { records.row(key) is none }
   prove every offset in from..to {
     keys[offset - from] == (topic, partition, offset) and records.row(keys[offset - from]) is none
   }

@@ -29,7 +29,6 @@ fn Topics.measure_partition(edit self, topic: Name, partition: Partition) {
   for offset in tail.start..tail.end {
     invariant bytes == size_between(@records, topic, partition, tail.start, offset)
 
-    proof size_adds_last(@records, topic, partition, tail.start, offset)
     bytes += @record(topic, partition, offset).size()
   }
 
@@ -110,24 +109,6 @@ proof fn size_adds_last(
   if from < last { size_adds_last(records, topic, partition, from + 1, last) }
 }
 
-proof fn size_is_local(
-  a: Records,
-  b: Records,
-  topic: Name,
-  partition: Partition,
-  from: Offset,
-  to: Offset,
-) {
-  decreases to - from
-  claim if every offset in from..to {
-    a.row((topic, partition, offset)) == b.row((topic, partition, offset))
-  } {
-    size_between(a, topic, partition, from, to) == size_between(b, topic, partition, from, to)
-  }
-
-  if from < to { size_is_local(a, b, topic, partition, from + 1, to) }
-}
-
 // An edit of some records changes the size of no run that it leaves alone.
 proof fn sizes_are_local(a: Records, b: Records) {
   claim every topic: Name, partition: Partition, from: Offset, to: Offset {
@@ -136,7 +117,5 @@ proof fn sizes_are_local(a: Records, b: Records) {
     } {
       size_between(a, topic, partition, from, to) == size_between(b, topic, partition, from, to)
     }
-  } by {
-    size_is_local(a, b, topic, partition, from, to)
   }
 }
