@@ -20,6 +20,7 @@ None.
 - Removal keeps up with steady appends and gives the disk space back. It works on a full disk, as does setting limits, but appends and a new group's first join are refused until there's room.
 - Once new limits get OK, nothing more goes under the old ones, and nothing comes back. An offset is never used again.
 - A group is created by its first join, and starts from the oldest records that are kept. It holds records back until it's forgotten, even with no members.
+- A rewind of a group that doesn't exist gets `missing`, even if records from that time are gone.
 - A rewind never moves a group forward. A partition that hasn't reached the chosen time stays where it is.
 - An owner gets no extra time to release while the disk holds it up, and a member that reads a reply too slowly is dropped.
 - A producer's repeats are stored, so a key's last record can be a late copy of an older one.
