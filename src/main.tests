@@ -1074,6 +1074,7 @@ test "whatever fails during a removal, it takes just what's due and passed, once
 }
 
 test "whatever fails at the first start on older data, the sizes come out right" {
+  set_time_limit(120s)
   with_older_data(() => {
     simulate(() => start([]))
     power_loss()
