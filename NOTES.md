@@ -1,7 +1,7 @@
 # Notes
 
 ## Open questions
-None.
+- Should `JOIN … end` move a group that already exists? The ticket says that the group begins at the end, and doesn't say what happens if it has already begun. Moving it would break rule 7, and a consumer with the word in its settings would lose its backlog at every reconnect, against rule 10. So the join is accepted and moves nothing. To skip an existing group's backlog, stop its members, `FORGET` it and join with `end`.
 
 ## Rules that must always hold
 1. A partition never has two owners in a group. It changes hands only once its owner has released it or is out of the group.
@@ -13,13 +13,16 @@ None.
 7. My group never skips a record: its position only passes records that a member was sent.
 8. No group's position is ever before its partition's start, whatever joins, rewinds, removals and crashes come together.
 9. A rewind to a time either replays every finished record from that time on, or is refused.
+10. A group that begins at the end misses no record that's appended after its join got OK.
+11. A join never moves another group's position.
 
 ## Other rules
 - There's no sign-in. Anyone who can reach the port can append, read, commit, rewind and set limits.
 - A record is due if it's older than its topic's age limit, or if it and the later records of its partition are over the size limit. It goes within two seconds of being due and passed by every group, unless there's a large backlog, which holds up no request for over a second.
 - Removal keeps up with steady appends and gives the disk space back. It works on a full disk, as does setting limits, but appends and a new group's first join are refused until there's room.
 - Once new limits get OK, nothing more goes under the old ones, and nothing comes back. An offset is never used again.
-- A group is created by its first join, and starts from the oldest records that are kept. It holds records back until it's forgotten, even with no members.
+- A group is created by its first join, and starts from the oldest records that are kept, or if that join says `end`, from each partition's end. The ends are taken at one moment, and are on disk by the OK. No later join moves it, with the word or without.
+- A group holds back the records from its position on until it's forgotten, even with no members. One that began at the end holds none from before that, unless it's rewound into them.
 - A rewind of a group that doesn't exist gets `missing`, even if records from that time are gone.
 - A rewind never moves a group forward. A partition that hasn't reached the chosen time stays where it is.
 - An owner gets no extra time to release while the disk holds it up, and a member that reads a reply too slowly is dropped.
