@@ -12,6 +12,9 @@ const max_groups_per_topic = 1_000
 // The topic's name, and then the group's.
 pub type GroupId = (Name, Name)
 
+// Where in each partition a new group begins.
+pub type Origin = start | end
+
 // For each partition, the offset of the first record that the group hasn't finished with.
 data Positions { offsets: List<Offset> }
 
@@ -86,11 +89,11 @@ pub spec fn Groups.differs_only_in(self, before: Groups, id: GroupId) -> Bool {
   }
 }
 
-// A group is created when it's first joined, and begins at the start of each partition.
+// A group is created when it's first joined, and only then are its positions set to `beginning`.
 pub fn Groups.join(
   edit self,
   id: GroupId,
-  starts: [Offset],
+  beginning: [Offset],
   member: MemberId,
   name: Name,
   deadline: MonotonicTime,
@@ -101,23 +104,23 @@ pub fn Groups.join(
   claim if (old @positions).row(id) is not none {
     identical(@positions, old @positions)
   } else if succeeds {
-    @positions.row(id) is some(row) and row.offsets == starts
+    @positions.row(id) is some(row) and row.offsets == beginning
   }
 
   claim if succeeds {
     @rosters.row(id) is some(after) and match (old @rosters).row(id) {
       some(before) => after.follows_join(before, member, deadline)
-      none => after.is_founded_by(member) and after.slots.size == starts.size
+      none => after.is_founded_by(member) and after.slots.size == beginning.size
     }
   }
 
   if not @positions.has(id) {
     if @positions.count_under(id.0) >= max_groups_per_topic { fail Rejection.too_many }
-    @positions.insert(id, Positions { offsets: starts })
+    @positions.insert(id, Positions { offsets: beginning })
   }
 
-  var roster =
-    @rosters.get(id) else return @rosters.insert(id, Frozen.of(Roster(member, name, starts.size)))
+  var roster = @rosters.get(id)
+    else return @rosters.insert(id, Frozen.of(Roster(member, name, beginning.size)))
   roster.edit_value(it => it.join(member, name, deadline))
   @rosters.put(id, roster)
 }
@@ -335,9 +338,9 @@ pub spec fn Groups.hands_over_in_order(self, before: Groups) -> Bool {
   }
 }
 
-// A position begins at its partition's start, and goes forward only in a group that has members. It
-// goes back, or is deleted, only if the partition's lease ends too, so that no commit from before
-// can undo that.
+// A position begins at its partition's start or end, and goes forward only in a group that has
+// members. It goes back, or is deleted, only if the partition's lease ends too, so that no commit
+// from before can undo that.
 pub spec fn Groups.moves_in_order(self, before: Groups, log: Topics) -> Bool {
   every id: GroupId, lease: Lease {
     spec ends_lease = not (before.honors(id, lease) and @honors(id, lease))
@@ -345,7 +348,8 @@ pub spec fn Groups.moves_in_order(self, before: Groups, log: Topics) -> Bool {
       (some(was), some(now)) =>
         (if now > was { before.rosters.row(id) is not none }) and (if now < was { ends_lease })
       (some(_), none) => ends_lease
-      (none, some(now)) => now == log.start(id.0, lease.partition)
+      (none, some(now)) =>
+        now == log.start(id.0, lease.partition) or now == log.end(id.0, lease.partition)
       (none, none) => true
     }
   }

@@ -966,6 +966,116 @@ test "an older release's data opens with no limits, and the right sizes" {
   })
 }
 
+// ## Joining at the end
+
+// Topic f has three records, and then w begins the group alerts at its end.
+fn with_alerts(scene: fn()) {
+  with_server(() => {
+    expect ask("producer", "CREATE f 2\nAPPEND f bob 1\nAPPEND f bob 2\nAPPEND f ann 3")
+      == "OK\nOK 0 0\nOK 0 1\nOK 1 0"
+    expect ask("w", "JOIN f alerts w end") == "OK 1 15000"
+    scene()
+  })
+}
+
+test "a group that begins at the end gets just what comes next, and is shared like any other" {
+  with_alerts(() => {
+    expect ask("w", "POLL 9 0") == "OK 2\nASSIGN 0 1 2\nASSIGN 1 1 1"
+    expect ask("admin", "GROUPS f") == "OK 1\nalerts 0 1 settled"
+
+    expect ask("producer", "APPEND f bob 4") == "OK 0 2"
+    expect ask_untimed("w", "POLL 9 0") == "OK 1\nRECORD 0 2 bob 4"
+    expect ask("w", "COMMIT 0 1 1") == "ERR range" and ask("w", "COMMIT 0 1 3") == "OK"
+
+    expect ask("x", "JOIN f alerts x end") == "OK 2 15000"
+    expect ask("admin", "GROUPS f") == "OK 1\nalerts 0 2 rebalancing"
+    expect ask("w", "POLL 9 0") == "OK 1\nREVOKE 1 1" and ask("w", "RELEASE 1 1 1") == "OK"
+    expect ask("admin", "GROUPS f") == "OK 1\nalerts 0 2 settled"
+
+    // Here the word is only the member's name.
+    expect ask("auditor", "JOIN f audit end") == "OK 3 15000"
+    expect ask_untimed("auditor", "POLL 9 0")
+      == "OK 6\nASSIGN 0 1 0\nASSIGN 1 1 0\n"
+        + "RECORD 0 0 bob 1\nRECORD 0 1 bob 2\nRECORD 0 2 bob 4\nRECORD 1 0 ann 3"
+    expect ask("admin", "GROUPS f") == "OK 2\nalerts 0 2 settled\naudit 4 1 settled"
+  })
+}
+
+test "a join at the end is refused as any other is, or for a wrong word, and creates no group" {
+  with_alerts(() => {
+    for i, words in ["start", "END", "end 1", "end end", "end ", " end", ""] {
+      expect ask_last("stranger-{i}", "JOIN f g w {words}") == "ERR bad"
+    }
+
+    expect ask("lost", "JOIN no g w end") == "ERR missing"
+    expect ask("w", "JOIN f g w end") == "ERR joined"
+
+    set_disk_fault(:full)
+    expect ask_last("late", "JOIN f g w end") == "ERR unavailable"
+    set_disk_fault(:ok)
+    expect ask("admin", "LAG f g") == "ERR missing"
+  })
+}
+
+test "where a group begins is saved by its join, before any poll" {
+  with_server(() => {
+    expect ask("producer", "CREATE h 1" + "\nAPPEND h k v".repeat(3)).ends_with("OK 0 2")
+    expect ask("w", "JOIN h g w end") == "OK 1 15000"
+
+    if each(true, false) { kill() } else { power_loss() }
+    start([])
+    expect ask("later", "APPEND h k v\nLAG h g") == "OK 0 3\nOK 1\n0 3 4 1 -"
+  })
+}
+
+test "a group holds nothing from before where it began, and can be rewound into what's kept" {
+  with_server(() => {
+    expect ask("admin", "CREATE i 1") == "OK"
+    times = append_timed("i", ["k 1234"; 4])
+    expect ask("w", "JOIN i g w end") == "OK 1 15000"
+    expect ask("admin", "RETAIN i - 10") == "OK" and partitions("i") == "0 2 4 10 {times[1]} -"
+
+    expect ask("admin", "REWIND i g {times[1]}") == "ERR gone"
+    expect ask("admin", "REWIND i g start") == "OK 1\n0 2 4 2 w#1"
+    expect ask_untimed("w", "POLL 9 0")
+      == "OK 3\nASSIGN 0 2 2\nRECORD 0 2 k 1234\nRECORD 0 3 k 1234"
+  })
+}
+
+test "a later join never moves a group, whether it's running, empty or restarted" {
+  with_alerts(() => {
+    expect ask("producer", "APPEND f bob 4") == "OK 0 2"
+    condition = each("running", "empty", "restarted")
+    if condition == "empty" { close("w") }
+    if condition == "restarted" {
+      kill()
+      start([])
+    }
+
+    wait(100ms)
+    expect ask("x", each("JOIN f alerts x end", "JOIN f alerts x")).starts_with("OK ")
+    if condition == "running" { close("w") }
+    wait(100ms)
+    heard = ask_untimed("x", "POLL 9 0")
+    expect heard.count("RECORD") == 1 and heard.ends_with("\nRECORD 0 2 bob 4")
+  })
+}
+
+test "a group that began at the start keeps its backlog, until it's forgotten and begins again" {
+  with_records(() => {
+    join("ann")
+    close("ann")
+    wait(100ms)
+    expect ask("bob", "JOIN t g bob end\nPOLL 0 0")
+      == "OK 2 15000\nOK 2\nASSIGN 0 1 0\nASSIGN 1 1 0"
+
+    close("bob")
+    wait(100ms)
+    expect ask("cy", "FORGET t g\nJOIN t g cy end\nPOLL 9 0")
+      == "OK\nOK 3 15000\nOK 2\nASSIGN 0 1 2\nASSIGN 1 1 1"
+  })
+}
+
 // ## A failing disk
 
 test "members of several groups that leave while the disk is busy are all removed" {

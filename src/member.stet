@@ -4,7 +4,7 @@ import server/rules
 import server/store
 import ./consumer { Commit, Consumer, Event }
 import ./coordinator { Seat, Timeouts }
-import ./groups { GroupId }
+import ./groups { GroupId, Origin }
 import ./names { Name, RecordLimit }
 import ./protocol
 import ./rejection { Rejection }
@@ -12,12 +12,12 @@ import ./state { database }
 
 pub unique type Member { seat: Seat, consumer: Consumer }
 
-pub fn join(group: GroupId, name: Name, timeouts: Timeouts) -> Member {
+pub fn join(group: GroupId, name: Name, origin: Origin, timeouts: Timeouts) -> Member {
   // The seat comes first, since a change that fails or is interrupted may still have been made.
   seat = Seat(group)
   id = seat.member
   database.change(rules.no_caller(), (state, _) => {
-    state.groups.join(group, state.topics.starts(group.0), id, name, timeouts.release_deadline())
+    state.join(group, origin, id, name, timeouts.release_deadline())
   })
 
   Member { seat, consumer: Consumer(group, id) }

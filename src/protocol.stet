@@ -1,7 +1,7 @@
 // Parses a line into a request, and lays out a reply. README.md describes the protocol.
 import time
 import ./consumer { Commit, Event }
-import ./groups { GroupId }
+import ./groups { GroupId, Origin }
 import ./names { Name, Offset, Partition, PartitionCount, RecordKey, RecordLimit, Value }
 import ./rejection { Rejection }
 import ./retention { AgeLimit, Limits, SizeLimit }
@@ -21,7 +21,7 @@ pub type Request =
   | topics
   | append(Append)
   | read(topic: Name, start: Place, limit: RecordLimit)
-  | join(group: GroupId, name: Name)
+  | join(group: GroupId, name: Name, origin: Origin)
   | poll(limit: RecordLimit, wait: Duration)
   | commit(Commit)
   | groups(topic: Name)
@@ -46,7 +46,9 @@ pub fn parse(line: [u8]) -> Request? {
     ["TOPICS"] => :topics
     ["READ", topic, partition, offset, limit] =>
       :read(try Name.of(topic), try parse_place(partition, offset), try parse_limit(limit))
-    ["JOIN", topic, group, name] => :join(try parse_group(topic, group), try Name.of(name))
+    ["JOIN", topic, group, name] => :join(try parse_group(topic, group), try Name.of(name), :start)
+    ["JOIN", topic, group, name, "end"] =>
+      :join(try parse_group(topic, group), try Name.of(name), :end)
     ["POLL", limit, wait] => :poll(try parse_limit(limit), try parse_wait(wait))
     [verb, partition, epoch, offset] if verb is "COMMIT" | "RELEASE" => :commit(Commit {
       place: try parse_place(partition, offset),

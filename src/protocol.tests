@@ -5,11 +5,14 @@ fn is_accepted(line: Str) -> Bool { parse(line) is not none }
 test "a name has 1 to 64 letters, digits, dots, dashes or underscores" {
   name = "n".repeat(64)
   expect is_accepted("JOIN {name} {name} {name}") and is_accepted("JOIN azAZ09 ._- n")
+  expect is_accepted("JOIN {name} {name} {name} end")
   expect is_accepted("REWIND {name} {name} 2027-01-06T09:30:00.123456789+05:30")
 
   bad: Text = each("", "{name}n", "a#1", "é", "a\tb")
   expect not is_accepted("JOIN {bad} g n") and not is_accepted("JOIN t {bad} n")
   expect not is_accepted("JOIN t g {bad}") and not is_accepted("APPEND {bad} k v")
+  expect not is_accepted("JOIN {bad} g n end") and not is_accepted("JOIN t {bad} n end")
+  expect not is_accepted("JOIN t g {bad} end")
 }
 
 test "a key has 1 to 1,024 bytes, none of which could break a reply's line" {

@@ -2,7 +2,8 @@
 // it in one step.
 import server/saved_state
 import server/store
-import ./groups { GroupId, Groups }
+import ./balance { MemberId }
+import ./groups { GroupId, Groups, Origin }
 import ./names { Name, Offset, Partition }
 import ./rejection { Rejection }
 import ./retention { Effort }
@@ -34,6 +35,23 @@ pub State is saved_state.Stored {
       proved require if before.is_valid() { after.removes_in_order(before, tx.now) }
     }
   }
+}
+
+// `origin` only matters if the group is new. Moving one that exists would skip its unread records.
+pub fn State.join(
+  edit self,
+  id: GroupId,
+  origin: Origin,
+  member: MemberId,
+  name: Name,
+  deadline: MonotonicTime,
+) {
+  beginning = match origin {
+    :start => @topics.starts(id.0)
+    :end => @topics.ends(id.0)
+  }
+
+  @groups.join(id, beginning, member, name, deadline)
 }
 
 // `guesses` only make it faster. They're what a search of an earlier state found.

@@ -46,7 +46,7 @@ fn World.take_step(edit self, step: Step, second: Int) {
 
 fn World.join(edit self) {
   member = @consumers.size
-  @state.groups.join(group, @state.topics.starts("t"), MemberId(member), "m", deadline)
+  @state.join(group, :start, MemberId(member), "m", deadline)
   @consumers[member] = Consumer(group, MemberId(member))
   @present.push(member)
 }
@@ -183,7 +183,7 @@ fn State.sweep(edit self, ms: Int, effort: Effort = 1 << 30) -> Offset {
 }
 
 fn State.add_group(edit self, id: GroupId, position: Offset) {
-  @groups.join(id, @topics.starts(id.0), MemberId(1), "m", deadline)
+  @join(id, :start, MemberId(1), "m", deadline)
   @groups.commit(id, Lease { member: MemberId(1), partition: 0, epoch: 1 }, position, position)
   @groups.remove_members(id, Set.of([MemberId(1)]), deadline)
 }

@@ -7,7 +7,7 @@ import server/rules
 import server/store
 import ./consumer { Commit }
 import ./coordinator { Timeouts }
-import ./groups { GroupId }
+import ./groups { GroupId, Origin }
 import ./history
 import ./lag
 import ./member { Member }
@@ -87,7 +87,7 @@ fn Session.respond(edit self, edit connection: listener.Connection, request: Req
         protocol.listing(protocol.record_lines(start, state.topics.read(topic, start, edit budget)))
       })
     }
-    :join(group, name) => @join(edit connection, group, name)
+    :join(group, name, origin) => @join(edit connection, group, name, origin)
     :poll(limit, wait) =>
       protocol.listing(protocol.event_lines(@joined().poll(edit connection, limit, wait)))
     :commit(first) => {
@@ -120,9 +120,10 @@ fn Session.join(
   edit connection: listener.Connection,
   group: GroupId,
   name: Name,
+  origin: Origin,
 ) -> Text {
   if @member is not none { fail Rejection.joined }
-  @member = member.join(group, name, @timeouts)
+  @member = member.join(group, name, origin, @timeouts)
 
   // A member that stops talking, or stops reading, has vanished.
   connection.idle_timeout = @timeouts.session
