@@ -1076,6 +1076,88 @@ test "a group that began at the start keeps its backlog, until it's forgotten an
   })
 }
 
+// The values of the records in a poll's reply, in order of value.
+fn values_in(reply: Str) -> List<Text> {
+  reply.lines()
+    .filter(it => it.starts_with("RECORD "))
+    .map(it => "{it.cut_last(' ').1 else ""}")
+    .sorted()
+}
+
+test "a join that races with appends takes its ends at one moment, and misses nothing after it" {
+  with_records(() => {
+    set_disk_fault(:slow(50ms))
+    _ = simulate(
+      only: [],
+      () => tasks.all(
+        // Each TOPICS ends a change, so the two partitions grow in turn.
+        () => ask(
+          "producer",
+          ["d 4", "a 5", "d 6", "a 7"].map(it => "APPEND t {it}").join("\nTOPICS\n"),
+        ),
+        () => {
+          wait(Duration.from_ms(Sim.below(6) * 40))
+          expect ask("ann", "JOIN t g ann end\nAPPEND t d 8").starts_with("OK 1 15000\nOK 0 ")
+        },
+      ),
+    )
+
+    wait(1s)
+    heard = values_in(ask("ann", "POLL 9 0")).join(" ")
+    expect not heard.is_empty() and "4 5 6 7 8".ends_with(heard)
+  })
+}
+
+test "when two first joins race, the one that's saved first says where every partition begins" {
+  with_records(() => {
+    simulate(only: [], () => {
+      _ = tasks.all(
+        () => { expect ask("ann", "JOIN t g ann end").starts_with("OK ") },
+        () => join("bob"),
+      )
+    })
+
+    // That member still owns both partitions. Its id needn't be the lower one.
+    lag = ask("admin", "LAG t g").lines()[1..].map(line => line.cut('#').0).join(", ")
+    expect lag is "0 2 2 0 ann, 1 1 1 0 ann" | "0 0 2 2 bob, 1 0 1 1 bob"
+  })
+}
+
+// The second join has nothing of its own to save.
+test "a join gets no OK while its group's beginning is still on its way to the disk" {
+  with_records(() => {
+    set_disk_fault(:slow(1s))
+    _ = write_bytes("ann", "JOIN t g ann end\n", 10ms)
+    expect ask("bob", "JOIN t g bob end") == "OK 2 15000"
+
+    power_loss()
+    set_disk_fault(:ok)
+    start([])
+    expect ask("admin", "LAG t g") == "OK 2\n0 2 2 0 -\n1 1 1 0 -"
+  })
+}
+
+test "a group that begins at the end during a removal holds just what's appended after it" {
+  with_records(() => {
+    expect race_with_removal(() => ask("ann", "JOIN t g ann end\nAPPEND t d 6")).ends_with("OK 0 2")
+    expect values_in(ask("ann", "POLL 9 0")).join(" ") is "6" | "5 6"
+    expect partitions("t").starts_with("0 2 3 2 ")
+  })
+}
+
+test "whatever fails, a confirmed join at the end is kept, and no group is left anywhere else" {
+  with_records(() => {
+    reply = simulate(() => ask("ann", "JOIN t g ann end"))
+
+    power_loss()
+    start([])
+    expect ask("later", "APPEND t d 4") == "OK 0 2"
+    lag = ask("later", "LAG t g")
+    was_saved = lag == "OK 2\n0 2 3 1 -\n1 1 1 0 -"
+    expect was_saved or (lag == "ERR missing" and not reply.starts_with("OK"))
+  })
+}
+
 // ## A failing disk
 
 test "members of several groups that leave while the disk is busy are all removed" {

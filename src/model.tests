@@ -116,12 +116,20 @@ fn Model.holding(edit self, member: Str, partition: Str) -> edit Holding {
   @current[index]
 }
 
+// Half of the joins say "end", whether or not the group is new.
+fn Model.join(edit self, member: Str) {
+  group = seats[member]
+  is_at_end = @rng.below(2) == 0
+  expect ask(member, "JOIN {group} {member}{if is_at_end { " end" } else { "" }}")
+    .starts_with("OK ")
+
+  beginning = if is_at_end { @ends_of(topic_of(group)) } else { @starts_of(topic_of(group)) }
+  _ = @positions.get_or_insert(group, beginning)
+}
+
 fn Model.poll(edit self, member: Str, limit: Int) {
   group = seats[member]
-  if @present.add(member) {
-    expect ask(member, "JOIN {group} {member}").starts_with("OK ")
-    _ = @positions.get_or_insert(group, @starts_of(topic_of(group)))
-  }
+  if @present.add(member) { @join(member) }
 
   reply = ask(member, "POLL {limit} 0")
   expect reply.lines()[0] == "OK {reply.lines().size - 1}" and reply.count("RECORD") <= limit
@@ -214,6 +222,10 @@ fn Model.forget(edit self, group: Str) {
 
 fn Model.starts_of(self, topic: Str) -> List<Int> {
   List.filled_by(partition_count, partition => @starts[(topic, partition)])
+}
+
+fn Model.ends_of(self, topic: Str) -> List<Int> {
+  List.filled_by(partition_count, partition => Int(@logs[(topic, partition)].size))
 }
 
 fn Model.set_limits(edit self, topic: Str) {

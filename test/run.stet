@@ -74,6 +74,14 @@ fn check_order(port: net.Port) {
   verify(counts.values().sum() == record_count, "every confirmed record is read")
 }
 
+// This group is never forgotten, so check_removal also shows that it holds none of the history.
+fn check_join_at_end(port: net.Port) {
+  var member = Client(port)
+  verify(member.ask("JOIN t tail ann end").starts_with("OK "), "a member joins at the end")
+  verify(member.list("POLL 10000 0").size == partition_count, "it's assigned all, with no records")
+  verify(member.list("GROUPS t").has("tail 0 1 settled"), "its group has no lag")
+}
+
 fn check_largest_records(port: net.Port) {
   var client = Client(port)
   record = "k".repeat(1024) + " " + "v".repeat(max_value_size)
@@ -165,6 +173,7 @@ fn main() {
 
   server = start_server(port)
   check_order(port)
+  check_join_at_end(port)
   check_largest_records(port)
   check_crowd(port)
   check_removal(port)
