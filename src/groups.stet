@@ -125,7 +125,7 @@ pub fn Groups.join(
   @rosters.put(id, roster)
 }
 
-spec fn Groups.has_room_in(self, id: GroupId) -> Bool {
+pub spec fn Groups.has_room_in(self, id: GroupId) -> Bool {
   (@positions.row(id) is not none or @positions.count_in(:under(id.0)) < max_groups_per_topic)
     and (@rosters.row(id)?.members.size else 0) < roster.max_members
 }

@@ -23,6 +23,9 @@ claim never uses Groups.release except [Consumer.commit]
 // Nor can one rewind to anywhere but the time that it names, or the start.
 claim never uses Groups.rewind except [State.rewind, State.rewind_to_start]
 
+// Or begin a group anywhere but at the starts or the ends.
+claim never uses Groups.join except [State.join]
+
 data Options is cli.Cli {
   listen: net.Address,                    // where clients connect
   data: cli.File?,                        // the folder that holds the log (data by default)

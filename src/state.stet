@@ -46,6 +46,30 @@ pub fn State.join(
   name: Name,
   deadline: MonotonicTime,
 ) {
+  // Only a missing topic or a quota can refuse a join, and then nothing changes.
+  claim succeeds == (@topics.size_of(id.0) is not none and (old @groups).has_room_in(id))
+  claim if fails and (old self).is_valid() { identical(self, old self) }
+  claim identical(@topics, old @topics)
+
+  // **Beginnings.** A new group begins at all of its partitions' starts, or at all of their ends.
+  claim if succeeds and not (old @groups).has(id) {
+    every partition in 0..(@topics.size_of(id.0) else 0) {
+      @groups.position(id, partition)
+        == if origin is :end {
+          @topics.end(id.0, partition)
+        } else {
+          @topics.start(id.0, partition)
+        }
+    }
+  }
+
+  // No join makes any group skip or repeat a record, not even the one that's joined.
+  claim every group: GroupId, partition: Partition {
+    if group != id or (old @groups).has(id) {
+      @groups.position(group, partition) == (old @groups).position(group, partition)
+    }
+  }
+
   beginning = match origin {
     :start => @topics.starts(id.0)
     :end => @topics.ends(id.0)
