@@ -37,6 +37,7 @@ A request is one line of UTF-8, with single spaces between its words. Replies co
 | `APPEND topic key value` | `OK partition offset`, once it's on disk. The value is the rest of the line, and the partition is the key's CRC-32 modulo their number. |
 | `READ topic partition offset limit` | A listing of `RECORD` lines, without joining a group |
 | `JOIN topic group name` | `OK member-id session-timeout-ms`. The connection is a member until it closes. |
+| `JOIN topic group name end` | The same, but a new group begins at each partition's end (see Joining at the end). |
 | `POLL limit wait-ms` | A listing of the events below, with up to `limit` records. If there are none, it waits until there are, the time is up or you send another request. |
 | `COMMIT partition epoch offset` | `OK`, once it's on disk. The offset is that of the first record that you haven't finished with. |
 | `RELEASE partition epoch offset` | The same, and it gives up the partition. |
@@ -78,12 +79,26 @@ The server closes the connection after `bad`, `evicted`, `unavailable`, `unsure`
 
 **Limits.** A name is 1 to 64 letters, digits, dots, dashes or underscores. A key is 1 to 1,024 bytes, all above the space character, and a value is up to 512 KiB with no CR or LF. There may be 1,000 topics, each with 256 partitions and 1,000 groups, and a group may have 1,000 members. A reply has at most 10,000 records, and stops after about a megabyte of them. A poll waits 10 seconds at most. An age limit is 0 to 10^12 ms, and a size limit 0 to 10^15 bytes.
 
+## Joining at the end
+A group is created by its first join, and begins with the oldest records that are kept. If it has no use for that history, add `end`:
+
+    > JOIN orders alerts worker end
+    OK 2 15000
+    > POLL 100 0
+    OK 2
+    ASSIGN 0 1 0
+    ASSIGN 1 1 1
+
+A partition's *end* is the offset that its next record will get. The ends are all taken at one moment before the `OK`, and are on disk by then, so the group gets every record that's appended afterward. It holds back no record from before, though `REWIND` can take it into whatever is still kept.
+
+The word does nothing if the group already exists. So leave it in your consumers' settings: one that reconnects goes on from the group's position, and gets what was appended while it was away. To skip an existing group's backlog, stop its members, `FORGET` it and join with `end`.
+
 ## Removing old records
 A record's size is the bytes of its key and value. It's *due* if it's more than `age-ms` old, or if it and the later records of its partition add up to more than `bytes`. The server removes due records, oldest first, once every group of the topic has committed past them. So a group that nobody reads any more holds its records until you `FORGET` it, and a topic with no groups keeps only what its limits allow. An append is never refused for being over a limit.
 
 Removal takes up to two seconds, or longer for a large backlog. Appends to a topic with limits do some of that work, so that it keeps up with them. The disk space comes back a little later, and the files may take two or three times the size of what's kept.
 
-A partition's *start* is the offset of its oldest kept record, or its end if it has none. Offsets never change, and a new group begins at the starts. In `PARTITIONS`, `bytes` is the size of what's kept, and `removed-through` is the time of the last record that was removed, or `-`. If the oldest record is due, `holder` is the first group by name whose position is at it, and otherwise it's `-`. A rewind to a time is refused, and changes nothing, unless that time is after every partition's `removed-through`.
+A partition's *start* is the offset of its oldest kept record, or its end if it has none. Offsets never change, and a new group begins at the starts unless it joins at the end. In `PARTITIONS`, `bytes` is the size of what's kept, and `removed-through` is the time of the last record that was removed, or `-`. If the oldest record is due, `holder` is the first group by name whose position is at it, and otherwise it's `-`. A rewind to a time is refused, and changes nothing, unless that time is after every partition's `removed-through`.
 
 If appends have filled the disk, `RETAIN` and removal still work, and appends resume once the space is back. That relies on a reserve, which the store frees when the disk fills. If another program takes that space too, you have to free some yourself. A damaged record can't be removed, and holds up other removals and its topic's appends, so restore it from a backup.
 
@@ -93,7 +108,7 @@ The first start on data from a release without `RETAIN` reads every record, to a
 **Proved of every change to the store,** whichever request or background job makes it (src/state.stet):
 - No saved record is changed, and no topic's number of partitions changes.
 - A record is removed only if it's due under the limits that were saved when the change began, and every group of its topic is past it. A partition's start and end never go back.
-- No group's position is before its partition's start, and a new group begins there.
+- No group's position is before its partition's start, and a new group's begins at the start or the end.
 - A partition's records have no gaps from its start to its end, and their times never go back, even once it has been emptied. All of a key's records are in one partition.
 - The size that's saved for a partition is that of its records, and its `removed-through` is no earlier than any record that it has lost.
 - While a group has members, an epoch never goes back, and each new owner gets a later one. A member that stays loses a partition only after the server has decided to ask for it.
@@ -101,7 +116,8 @@ The first start on data from a release without `RETAIN` reads every record, to a
 
 **Proved of the functions that make these decisions,** for every call that returns:
 - *Owners.* Two members never both own a partition. Once a group has settled, every partition belongs to a member, and shares differ by at most one.
-- *Joins and departures.* A join adds just that member, and only a quota can refuse it. A departure removes just those who left, and an eviction just those who are late. None of them takes a partition from a member that stays, moves a position or touches another group.
+- *Joins and departures.* A join adds just that member, and only a missing topic or a quota can refuse it, which changes nothing. A departure removes just those who left, and an eviction just those who are late. None of them takes a partition from a member that stays, moves a position or touches another group.
+- *Beginnings.* A join at the end begins a new group at all of its partitions' ends, as they are in that change, and any other join at all of their starts. Neither moves a group that already exists. No request joins by another way.
 - *Moves.* At each of those, no balanced plan would move fewer partitions from their current owners. An owner is asked to release only what has to move, and its deadline is never put off.
 - *Polls.* A member hears only of partitions that it owns, and gets each `ASSIGN` and `REVOKE` that it's due. `ASSIGN` gives the group's position, and the log's own records follow from there, with no gap or repeat in that epoch. A poll keeps to its limit, and unless that's 0, returns a record if the member may read one. It never finds a member's next record removed, so long as the group's position hasn't passed that record, which the member's own polls and commits keep true.
 - *Commits.* A commit or release is accepted exactly when it's from the current owner in the current epoch, and lies between the group's position and the end of what that member's polls returned. It changes no other position, and ends no other lease. No request commits or releases by another way.
@@ -112,7 +128,7 @@ The first start on data from a release without `RETAIN` reads every record, to a
 
 **Where the proofs stop.** They take the store's tables on trust. The order, gaps and sizes of records are proved from an empty data folder on, and nothing checks what's already in one. The claims about polls and commits are about one call each, so it's only tested that a connection keeps its place from one call to the next, and sends the client what a poll returned, and that commits which share a sync are each made and answered in their turn. Nothing proves that a group ever settles, or that a due record is ever removed. The claims take the partition that a key goes to from the code, and it's only tested that that's the CRC-32.
 
-**Only tested:** everything else. That includes the protocol and its limits, that each request reaches the right function with the right arguments, the timeouts, that members who answer at once settle on a slow disk, that a departure is noticed, that partitions take turns, the lag and `PARTITIONS` reports, and that confirmed appends, commits, rewinds and limits survive crashes and power failures. It also includes that removal happens in time, keeps up with appends, holds up no request and makes room on a full disk, and that older data gets its sizes. Two models check the rules over random steps, one of them through the protocol. No test covers the reserve that lets commits and rewinds through when the disk is nearly full.
+**Only tested:** everything else. That includes the protocol and its limits, that each request reaches the right function with the right arguments, the timeouts, that members who answer at once settle on a slow disk, that a departure is noticed, that partitions take turns, the lag and `PARTITIONS` reports, and that confirmed appends, new groups, commits, rewinds and limits survive crashes and power failures. It also includes that removal happens in time, keeps up with appends, holds up no request and makes room on a full disk, and that older data gets its sizes. Two models check the rules over random steps, one of them through the protocol. No test covers the reserve that lets commits and rewinds through when the disk is nearly full.
 
 ## Where things are
 - **topics** has the log, with its parts **sizes** and **removal**, and **groups** has each group's positions and roster. Both are in the one store, **state**, which has the rules for every change.
