@@ -114,21 +114,35 @@ The first start on data from a release without `RETAIN` reads every record, to a
 - While a group has members, an epoch never goes back, and each new owner gets a later one. A member that stays loses a partition only after the server has decided to ask for it.
 - A position goes forward only in a group that has members. If it goes back, the partition's epoch ends in the same change.
 
-**Proved of the functions that make these decisions,** for every call that returns:
+**Proved of the functions that make these decisions,** for every call that returns. A request that they accept can still fail, as when the disk is full or damaged.
 - *Owners.* Two members never both own a partition. Once a group has settled, every partition belongs to a member, and shares differ by at most one.
-- *Joins and departures.* A join adds just that member, and only a missing topic or a quota can refuse it, which changes nothing. A departure removes just those who left, and an eviction just those who are late. None of them takes a partition from a member that stays, moves a position or touches another group.
-- *Beginnings.* A join at the end begins a new group at all of its partitions' ends, as they are in that change, and any other join at all of their starts. Neither moves a group that already exists. No request joins by another way.
-- *Moves.* At each of those, no balanced plan would move fewer partitions from their current owners. An owner is asked to release only what has to move, and its deadline is never put off.
-- *Polls.* A member hears only of partitions that it owns, and gets each `ASSIGN` and `REVOKE` that it's due. `ASSIGN` gives the group's position, and the log's own records follow from there, with no gap or repeat in that epoch. A poll keeps to its limit, and unless that's 0, returns a record if the member may read one. It never finds a member's next record removed, so long as the group's position hasn't passed that record, which the member's own polls and commits keep true.
-- *Commits.* A commit or release is accepted exactly when it's from the current owner in the current epoch, and lies between the group's position and the end of what that member's polls returned. It changes no other position, and ends no other lease. No request commits or releases by another way.
-- *Rewinds.* A rewind to a time is refused, with nothing changed, exactly when there's no such group or a partition's `removed-through` is at or after that time. Otherwise it moves each position back to the partition's first record from that time on, and never forward, whatever was appended, committed or removed meanwhile. A rewind to `start` moves each to its partition's start. Either ends every epoch in the group, so an earlier commit can't undo it, and touches no other group. No request rewinds by another way.
+- *Joins and departures.* A join adds just that member. A new member is refused only for a missing topic or a quota, and then nothing changes. A departure removes just those who left, and an eviction just those who are late. None of them takes a partition from a member that stays, moves a position or touches another group.
+- *Moves.* At each join, departure or eviction, no balanced plan would move fewer partitions from their current owners. An owner is asked to release only what has to move at that moment. The request stands even if plans change, and its deadline is never put off.
+- *Beginnings.* A join with `end` begins a new group at its partitions' ends, all taken at one moment. Any other join begins it at their starts. Neither moves a group that already exists.
+- *Polls.* A member hears only of partitions that it owns, and gets each `ASSIGN` and `REVOKE` that it's due. `ASSIGN` gives the group's position, and the log's own records follow from there, with no gap or repeat in that epoch. A poll keeps to its limit, and unless that's 0, returns a record if the member may read one. A member that reads from its group's position or later never finds a record removed.
+- *Commits.* A commit or release is accepted exactly when it's from the current owner in the current epoch, and lies between the group's position and the end of what that member's polls returned. It changes no other position, and takes no other partition from its owner.
+- *Rewinds.* A rewind to a time moves each position back to the first record that's stamped with that time or later, and never forward. It's refused, with nothing changed, exactly when there's no such group or a partition's `removed-through` is at or after that time. A rewind to `start` moves each position to its partition's start. Either kind ends every epoch in the group, so an earlier commit can't undo it, and touches no other group.
 - *Records.* An append goes after every earlier record with its key. A read returns the log's own records in order, with none left out, and is refused if it begins before the start.
 
-**Checked on every write:** no position is past its partition's end. A commit is proved to pass that check if its member has been sent nothing past the end, which each poll is proved to keep true. Each removal also checks that the range that it gives the store holds just the records that it chose.
+It's also proved that only these functions call the code that saves a join, commit, release or rewind.
 
-**Where the proofs stop.** They take the store's tables on trust. The order, gaps and sizes of records are proved from an empty data folder on, and nothing checks what's already in one. The claims about polls and commits are about one call each, so it's only tested that a connection keeps its place from one call to the next, and sends the client what a poll returned, and that commits which share a sync are each made and answered in their turn. Nothing proves that a group ever settles, or that a due record is ever removed. The claims take the partition that a key goes to from the code, and it's only tested that that's the CRC-32.
+**Checked on every write:** no position is past its partition's end. A commit of what a member's polls returned is proved to pass that check. Each removal also checks that it's about to delete just the records that it chose.
 
-**Only tested:** everything else. That includes the protocol and its limits, that each request reaches the right function with the right arguments, the timeouts, that members who answer at once settle on a slow disk, that a departure is noticed, that partitions take turns, the lag and `PARTITIONS` reports, and that confirmed appends, new groups, commits, rewinds and limits survive crashes and power failures. It also includes that removal happens in time, keeps up with appends, holds up no request and makes room on a full disk, and that older data gets its sizes. Two models check the rules over random steps, one of them through the protocol. No test covers the reserve that lets commits and rewinds through when the disk is nearly full.
+**Where the proofs stop.**
+- They trust the store, and assume that the data folder began empty and has always kept these rules. Nothing checks that of an existing folder, such as an older release's.
+- They go by the times that records are stamped with, and don't say that those are right. A stamp is rounded down to the millisecond, so give a rewind whole milliseconds. With a finer time, it can miss records that were appended just after that time.
+- They cover one poll or commit at a time. It's only tested that a connection keeps its place between them, sends the client what a poll returned, and makes and answers each commit in its turn.
+- They don't say that a group ever settles, or that a due record is ever removed.
+- They say that a key always goes to the same partition. It's only tested that the CRC-32 picks it.
+
+**Only tested:** everything else, including:
+- The protocol and its limits, and that each request reaches the right function with the right arguments, such as the word `end`.
+- That confirmed appends, new groups, commits, rewinds and limits survive crashes and power failures.
+- The timeouts, that a departure is noticed, that members who answer at once settle on a slow disk, and that partitions take turns.
+- That removal happens in time, keeps up with appends and makes room on a full disk. A backlog by itself is tested to hold up no request for over a second, but with many producers it can (see REVIEWS.md).
+- The lag and `PARTITIONS` reports, and that older data gets its sizes.
+
+Two models check the rules over random steps, one of them through the protocol. No test covers the reserve that lets commits and rewinds through when the disk is nearly full.
 
 ## Where things are
 - **topics** has the log, with its parts **sizes** and **removal**, and **groups** has each group's positions and roster. Both are in the one store, **state**, which has the rules for every change.
