@@ -35,3 +35,31 @@ All of this was on the built server, apart from the full disk, and showed nothin
 - First starts on folders from the release before `RETAIN`, with 8 million records (17 s) and with 6 GB of values. The sizes were right.
 - A second server on the same folder, also through a link; a folder replaced while in use; and a journal that's missing or has changed bytes. Each time it refused to start or to write.
 - On a simulated full disk, a join of an existing group, a commit, a rewind, `RETAIN` and `FORGET` all worked, and appends resumed.
+
+## 2027-01-06, at 8e12ecd
+A second review of the same code, which looked where the first didn't. One more bug, which needs a heavy load and loses no data. I didn't try the two above again.
+
+### Bug
+**3. Removal falls ever further behind steady appends, if they mix large and small records.**
+- *Input.* `CREATE t 2` and `RETAIN t - 1000000`, with no groups. Each of 200 connections sends 201 appends together, reads the replies, and repeats. The first is `APPEND t k4` with 200,000 bytes of random base64, which goes to partition 0. The other 200 are `APPEND t k0` with 100 bytes, which go to partition 1. Watch `PARTITIONS t`.
+- *Right answer.* Each partition's size levels off. NOTES.md says that "removal keeps up with steady appends", and so does README.md.
+- *What it did.* Partition 0 stayed at 1 MB. Partition 1 had 29, 45, 74 and 97 MB after 45, 90, 135 and 180 s, by when its oldest record had been due for over 13 s. It caught up only once the producers stopped. An earlier run grew likewise, to 19 MB in 40 s.
+- *Other inputs.* With just the two keys swapped, both partitions stayed at 1.0 MB. With 64 producers, partition 1 had 11 MB after 40 s. Removal kept up under `RETAIN t 1000 -`, and with records of one size from up to 1,000 producers.
+
+### For the owner to decide
+I saw each of these on the built server.
+- **One damaged record can stop every topic's appends, even if its own topic has no limits.** README.md warns only of "its topic's appends". I appended 30 records of 400 KB to each of a and b in turn, stopped the server, and changed one bit of a's first record in the `.table` file. After a start and `RETAIN b - 1000000`, b took 1,704 more such appends and then got `ERR unavailable`, in three runs of three. So did a third topic, even after lifting the limit and restarting, though polls and commits still worked. Without the damage, all 8,000 got `OK`. `stet doc DISK` says that the store does this, so I don't count it.
+- **A damaged record keeps a group from its healthy partitions too.** With the first record of partition 0 damaged, a lone member's poll got `ERR unavailable` after each of three joins. It got nothing from partition 1, all of which `READ` returned. The reply doesn't say which partition is at fault.
+- **Records that groups hold back slow down appends.** With 100 topics of 64 partitions and 10 idle groups each, a producer that sent to all of them fell from 122,000 appends a second to 18,000 once the records were due. With 256 partitions and 100 groups each, it fell to 2,900.
+
+### What else I tried
+All of this was on the built server, and showed nothing wrong.
+- A full disk, made by failing the server's writes past 400 or 1,000 MB. Appends resumed within 8 s of a `RETAIN` that removed 15% to 90%, also after a kill while full. A group caught up on the full disk with 340,000 commits, none refused.
+- Syncs and writes that failed every few calls, and then a kill. Every append that got `OK` was there, and none that got `unavailable`.
+- A `.table` file that's missing or cut short, and a missing store folder. Each gave exit code 4.
+- Up to 5,000 members joining at once during appends, in 1 to 1,000 groups, and then half of them vanishing. Also 5,000 producers. Every group settled and caught up, and nobody was evicted.
+- Members that hang with 1 KB to 1 MB unread, a server paused past a release's deadline, a commit just before a waiting poll, and a refused append with 100,000 more behind it.
+- Rewinds by time over 256 partitions of the largest records, 30 at once, which held up an append for 0.15 s at most. Also odd forms of times and names.
+- Removing 2 GB of large records from among a million small ones, whose space came back within 20 s.
+- A first start on an older release's folder, with 1,000 topics of 256 used partitions and the longest names.
+- 50 producers and 50 groups with the largest records, in 256 MB of memory. In 64 MB, many producers' connections were reset and few polls were answered, but the server stayed up.
