@@ -833,6 +833,33 @@ test "a rewind that would miss a removed record is refused, and changes nothing"
   })
 }
 
+// Writes the time to the microsecond, as a clock that many hours ahead of UTC shows it.
+fn finely(at: Moment, zone: Int = 0) -> Text {
+  seconds = time.format(at + 1h * zone).first_bytes(19)
+  "{seconds}.{(at.micros() % 1_000_000).zero_pad(6)}+{zone.zero_pad(2)}:00"
+}
+
+test "a rewind takes a time as the start of its millisecond, for where it goes and for what's gone" {
+  with_server(() => {
+    expect ask("w", "CREATE u 1\nJOIN u g w") == "OK\nOK 1 15000"
+    saved = append_timed("u", ["k v"])[0]
+    (at, record) = (moment(saved), "RECORD 0 0 {saved} k v")
+    expect ask("w", "POLL 9 0\nCOMMIT 0 1 1") == "OK 2\nASSIGN 0 1 0\n{record}\nOK"
+
+    expect ask("admin", "REWIND u g {finely(at + 1us)}") == "OK 1\n0 0 1 1 w#1"
+    expect ask("w", "POLL 9 0\nCOMMIT 0 2 1") == "OK 2\nASSIGN 0 2 0\n{record}\nOK"
+    expect ask("admin", "REWIND u g {finely(at + 999us, zone: 2)}") == "OK 1\n0 0 1 1 w#1"
+    expect ask("w", "POLL 9 0\nCOMMIT 0 3 1") == "OK 2\nASSIGN 0 3 0\n{record}\nOK"
+    expect ask("admin", "REWIND u g {finely(at + 1ms)}") == "OK 1\n0 1 1 0 w#1"
+    expect ask("w", "POLL 9 0") == "OK 1\nASSIGN 0 4 1"
+
+    expect ask("admin", "RETAIN u - 0") == "OK" and partitions("u") == "0 1 1 0 {saved} -"
+    expect ask("admin", "REWIND u g {finely(at + 1us)}") == "ERR gone"
+    expect ask("w", "COMMIT 0 4 1") == "OK"
+    expect ask("admin", "REWIND u g {finely(at + 1ms)}") == "OK 1\n0 1 1 0 w#1"
+  })
+}
+
 test "appends remove as much as they add, so removal keeps up however many there are" {
   with_server(() => {
     expect ask("producer", "CREATE t 1\nRETAIN t - 20") == "OK\nOK"
