@@ -80,18 +80,21 @@ pub fn State.join(
 
 // `guesses` only make it faster. They're what a search of an earlier state found.
 pub fn State.rewind(edit self, id: GroupId, time: Moment, guesses: [Offset] = []) {
-  // It's refused, and changes nothing, exactly if a partition has lost a record from that time on.
+  // A stamp only says in which millisecond a record was appended, so it may be from that time on
+  // unless that's an earlier millisecond.
+  //
+  // It's refused, and changes nothing, exactly if a partition has lost such a record.
   claim if (old self).is_valid() {
     succeeds
       == ((old @groups).has(id) and every partition in 0..(@topics.size_of(id.0) else 0) {
-        @topics.has_lost_only_before(id.0, partition, time)
+        if @topics.removed_through(id.0, partition) is some(last) { last.ms() < time.ms() }
       })
   }
 
   claim if fails { identical(self, old self) }
 
-  // **Rewinds.** Of the records that the group had finished with, it reads again just those from
-  // that time on.
+  // **Rewinds.** Of the records that the group had finished with, it reads again just those that
+  // may be from that time on.
   claim if succeeds and (old self).is_valid() {
     every partition: Partition {
       if (old @groups).position(id, partition) is some(before) {
@@ -99,7 +102,7 @@ pub fn State.rewind(edit self, id: GroupId, time: Moment, guesses: [Offset] = []
           and @topics.start(id.0, partition) <= after <= before
           and every offset in @topics.start(id.0, partition)..before {
             @topics.record_at(id.0, partition, offset) is some(record)
-              and (record.time >= time) == (offset >= after)
+              and (record.time.ms() >= time.ms()) == (offset >= after)
           }
       }
     }

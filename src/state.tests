@@ -99,7 +99,7 @@ fn World.commit(edit self, index: Size, releases: Bool) {
 }
 
 fn World.rewind(edit self, second: Int) {
-  @state.rewind(group, Moment.from_seconds(second))
+  @state.rewind(group, Moment.from_seconds(second) + 1us * sim.one_of([0, 1, 999]))
   @former.append(replace(edit @current, []))
   for partition, times in @times {
     @positions[partition] = min(@positions[partition], times.count(time => time < second))
