@@ -12,7 +12,7 @@
 6. A commit that got OK is never lost, even in a crash. Nor is a record that got OK lost or changed, except that it's removed when it's due and every group of its topic is past it.
 7. My group never skips a record: its position only passes records that a member was sent.
 8. No group's position is ever before its partition's start, whatever joins, rewinds, removals and crashes come together.
-9. A rewind to a time either replays every finished record from that time on, or is refused.
+9. A rewind to a time, however finely it's written, replays every finished record that was appended from that time on, or is refused.
 10. A group that begins at the end misses no record that's appended after its join got OK.
 11. A join never moves another group's position.
 
@@ -32,7 +32,7 @@
 - A request to release is never taken back, and a later join or rewind doesn't put off its deadline. If the partition no longer has to move, it goes back to the same member in a new epoch, as does one that's released unasked.
 - A member gets no more records from a partition once the server has decided to move it.
 - A member's partitions take turns in its polls, so a busy one doesn't starve the rest.
-- A record's time is when the server saved it. If the clock goes back, it's the latest time that its partition has ever had instead, so a rewind may repeat more than was asked, but never less.
+- A record's time is when the server saved it, rounded down to the millisecond. If the clock goes back, it's the latest time that its partition has ever had instead, so a rewind may repeat more than was asked, but never less.
 - A rewind makes running members start over from the committed position, even in a partition whose position didn't move.
 - A connection that isn't a member is closed after five idle minutes, and any connection if a request takes over 30 seconds to arrive.
 - An evicted member's commits get `stale`. It hears `evicted` at its next poll.

@@ -43,7 +43,7 @@ A request is one line of UTF-8, with single spaces between its words. Replies co
 | `RELEASE partition epoch offset` | The same, and it gives up the partition. |
 | `GROUPS topic` | A listing of `group lag members status`. The status is `empty`, `rebalancing` or `settled`. |
 | `LAG topic group` | A listing of `partition position end lag owner`. The owner is `name#member-id`, or `-`. |
-| `REWIND topic group time` | Moves the group back to its first records from that RFC 3339 time on, and replies as `LAG` does. |
+| `REWIND topic group time` | Moves the group back to its first records from that RFC 3339 time on, and replies as `LAG` does. Any time counts as the start of its millisecond. |
 | `REWIND topic group start` | The same, to each partition's start. |
 | `FORGET topic group` | `OK`. It deletes the positions of a group that has no members. |
 | `RETAIN topic age-ms bytes` | `OK`, once the limits are on disk. Each is a whole number, or `-` for none. |
@@ -98,7 +98,7 @@ A record's size is the bytes of its key and value. It's *due* if it's more than 
 
 Removal takes up to two seconds, or longer for a large backlog. Appends to a topic with limits do some of that work, so that it keeps up with them. The disk space comes back a little later, and the files may take two or three times the size of what's kept.
 
-A partition's *start* is the offset of its oldest kept record, or its end if it has none. Offsets never change, and a new group begins at the starts unless it joins at the end. In `PARTITIONS`, `bytes` is the size of what's kept, and `removed-through` is the time of the last record that was removed, or `-`. If the oldest record is due, `holder` is the first group by name whose position is at it, and otherwise it's `-`. A rewind to a time is refused, and changes nothing, unless that time is after every partition's `removed-through`.
+A partition's *start* is the offset of its oldest kept record, or its end if it has none. Offsets never change, and a new group begins at the starts unless it joins at the end. In `PARTITIONS`, `bytes` is the size of what's kept, and `removed-through` is the time of the last record that was removed, or `-`. If the oldest record is due, `holder` is the first group by name whose position is at it, and otherwise it's `-`. A rewind to a time is refused, and changes nothing, unless that time is in a later millisecond than every partition's `removed-through`.
 
 If appends have filled the disk, `RETAIN` and removal still work, and appends resume once the space is back. That relies on a reserve, which the store frees when the disk fills. If another program takes that space too, you have to free some yourself. A damaged record can't be removed, and holds up other removals and its topic's appends, so restore it from a backup.
 
@@ -121,7 +121,7 @@ The first start on data from a release without `RETAIN` reads every record, to a
 - *Beginnings.* A join with `end` begins a new group at its partitions' ends, all taken at one moment. Any other join begins it at their starts. Neither moves a group that already exists.
 - *Polls.* A member hears only of partitions that it owns, and gets each `ASSIGN` and `REVOKE` that it's due. `ASSIGN` gives the group's position, and the log's own records follow from there, with no gap or repeat in that epoch. A poll keeps to its limit, and unless that's 0, returns a record if the member may read one. A member that reads from its group's position or later never finds a record removed.
 - *Commits.* A commit or release is accepted exactly when it's from the current owner in the current epoch, and lies between the group's position and the end of what that member's polls returned. It changes no other position, and takes no other partition from its owner.
-- *Rewinds.* A rewind to a time moves each position back to the first record that's stamped with that time or later, and never forward. It's refused, with nothing changed, exactly when there's no such group or a partition's `removed-through` is at or after that time. A rewind to `start` moves each position to its partition's start. Either kind ends every epoch in the group, so an earlier commit can't undo it, and touches no other group.
+- *Rewinds.* A rewind to a time moves each position back to the first record that's stamped in that time's millisecond or later, and never forward. It's refused, with nothing changed, exactly when there's no such group or a partition's `removed-through` is in that millisecond or later. A rewind to `start` moves each position to its partition's start. Either kind ends every epoch in the group, so an earlier commit can't undo it, and touches no other group.
 - *Records.* An append goes after every earlier record with its key. A read returns the log's own records in order, with none left out, and is refused if it begins before the start.
 
 It's also proved that only these functions call the code that saves a join, commit, release or rewind.
@@ -130,7 +130,7 @@ It's also proved that only these functions call the code that saves a join, comm
 
 **Where the proofs stop.**
 - They trust the store, and assume that the data folder began empty and has always kept these rules. Nothing checks that of an existing folder, such as an older release's.
-- They go by the times that records are stamped with, and don't say that those are right. A stamp is rounded down to the millisecond, so give a rewind whole milliseconds. With a finer time, it can miss records that were appended just after that time.
+- They go by the times that records are stamped with, and don't say that those are right.
 - They cover one poll or commit at a time. It's only tested that a connection keeps its place between them, sends the client what a poll returned, and makes and answers each commit in its turn.
 - They don't say that a group ever settles, or that a due record is ever removed.
 - They say that a key always goes to the same partition. It's only tested that the CRC-32 picks it.

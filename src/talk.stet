@@ -204,7 +204,8 @@ fn remove_share(edit state: State, appends: [Append], now: Moment) {
 // Returns the group's lag afterward.
 fn rewind(group: GroupId, to: Moment) -> List<Text> {
   // A first search holds up no writers, and leaves little for the one in the change to do.
-  guesses = store.read_state(database.state(), state => state.topics.offsets_at(group.0, to))
+  stamp = topics.stamp_for(to)
+  guesses = store.read_state(database.state(), state => state.topics.offsets_at(group.0, stamp))
   database.change(rules.no_caller(), (state, tx) => {
     tx.allow_when_full()
     state.rewind(group, to, guesses)

@@ -14,6 +14,10 @@ pub data Record { time: Moment, key: RecordKey, value: Value }
 
 pub fn Record.size(self) -> Size { @key.size + @value.size }
 
+// The time that a record gets if it's appended at that moment, since the store's clock gives whole
+// milliseconds. Compare a record's time with this, and not with the moment itself.
+pub fn stamp_for(moment: Moment) -> Moment { moment.round_down(1ms) }
+
 pub data Place { partition: Partition, offset: Offset }
 
 // A summary of a partition's records, so that they needn't be read to see if the oldest is due.
