@@ -4,56 +4,19 @@ import exec
 import net
 import settings
 import tasks
-import server/listener
+import ./client { Client, start_server, verify }
 
 const partition_count = 256
 const max_value_size = 512 << 10
 const record_count = 100_000
 const member_count = 300
 
-unique type Client { socket: net.Conn, connection: listener.Connection }
-
-fn Client.new(port: net.Port) -> Client {
-  socket = net.connect("127.0.0.1", port)
-  connection = listener.wrap_outgoing(socket.id(), 60s)
-  Client { socket, connection }
-}
-
-fn Client.read_line(edit self) -> Text { @connection.read_line(1 << 20).utf8_lossy() }
-
-fn Client.ask(edit self, request: Str) -> Text {
-  @connection.send("{request}\n")
-  @read_line()
-}
-
-fn Client.list(edit self, request: Str) -> List<Text> {
-  header = @ask(request)
-  count = header.trim_prefix("OK ").to_int() else panic("{request} gave {header}")
-  List.filled_by(count, _ => @read_line())
-}
-
-fn verify(holds: Bool, what: Str) {
-  if not holds { panic("expected that {what}") }
-}
-
-fn start_server(port: net.Port) -> exec.Child {
-  program = Env.get("PROGRAM") else panic("PROGRAM isn't set")
-  command = exec.any_program(program, ["--listen", "127.0.0.1:{port}", "--session-timeout", "5m"])
-  :started(server) = exec.start(command, exec.Start { output: :pipe, error: :inherit })
-    else panic("the server didn't start")
-  if Exec.stream(server, :output)?.next() is none { panic("the server didn't start") }
-  server
-}
-
 // Record i has the value i, and one of a thousand keys.
 fn produce(port: net.Port) {
   var producer = Client(port)
   verify(producer.ask("CREATE t {partition_count}") == "OK", "a topic is created")
   for first in 0..record_count by 1000 {
-    producer.connection.send(List.filled_by(1000, i => "APPEND t k{i} {first + i}\n").join(""))
-    for _ in 0..1000 {
-      verify(producer.read_line().starts_with("OK "), "an append is confirmed")
-    }
+    producer.ask_all(List.filled_by(1000, i => "APPEND t k{i} {first + i}"))
   }
 }
 
@@ -123,19 +86,6 @@ fn check_crowd(port: net.Port) {
     operator.list("GROUPS t")[0] == "crowd {record_count} {member_count} settled",
     "it settles",
   )
-}
-
-// Returns the topic's number of kept records, and their size.
-fn Client.measure(edit self, topic: Str) -> (Int, Int) {
-  var count = 0, bytes = 0
-  for line in @list("PARTITIONS {topic}") {
-    [some(start), some(end), some(size)] =
-      line.words().map(word => word.to_int())[1..4] else panic("not a partition: {line}")
-    count += end - start
-    bytes += size
-  }
-
-  (count, bytes)
 }
 
 // Removes the topic's whole history, while another topic's appends go on.

@@ -1,0 +1,69 @@
+// What the scripts share to drive the built server. They need its path in PROGRAM.
+import exec
+import net
+import server/listener
+
+pub unique type Client { socket: net.Conn, connection: listener.Connection }
+
+pub fn Client.new(port: net.Port) -> Client {
+  socket = net.connect("127.0.0.1", port)
+  connection = listener.wrap_outgoing(socket.id(), 60s)
+  Client { socket, connection }
+}
+
+fn Client.read_line(edit self) -> Text { @connection.read_line(1 << 20).utf8_lossy() }
+
+pub fn Client.ask(edit self, request: Str) -> Text {
+  @connection.send("{request}\n")
+  @read_line()
+}
+
+pub fn Client.list(edit self, request: Str) -> List<Text> {
+  header = @ask(request)
+  count = header.trim_prefix("OK ").to_int() else panic("{request} gave {header}")
+  List.filled_by(count, _ => @read_line())
+}
+
+// Sends the requests without waiting in between. Each has to get OK.
+pub fn Client.ask_all(edit self, requests: [Text]) {
+  @send_all(requests)
+  @confirm(requests.size)
+}
+
+pub fn Client.send_all(edit self, requests: [Text]) {
+  @connection.send(requests.join("\n") + "\n")
+  @connection.flush()
+}
+
+pub fn Client.confirm(edit self, count: Size) {
+  for _ in 0..count {
+    reply = @read_line()
+    if not reply.starts_with("OK") { panic("expected OK, but got {reply}") }
+  }
+}
+
+// Returns the topic's number of kept records, and their size.
+pub fn Client.measure(edit self, topic: Str) -> (Int, Int) {
+  var count = 0, bytes = 0
+  for line in @list("PARTITIONS {topic}") {
+    [some(start), some(end), some(size)] =
+      line.words().map(word => word.to_int())[1..4] else panic("not a partition: {line}")
+    count += end - start
+    bytes += size
+  }
+
+  (count, bytes)
+}
+
+pub fn verify(holds: Bool, what: Str) {
+  if not holds { panic("expected that {what}") }
+}
+
+pub fn start_server(port: net.Port) -> exec.Child {
+  program = Env.get("PROGRAM") else panic("PROGRAM isn't set")
+  command = exec.any_program(program, ["--listen", "127.0.0.1:{port}", "--session-timeout", "5m"])
+  :started(server) = exec.start(command, exec.Start { output: :pipe, error: :inherit })
+    else panic("the server didn't start")
+  if Exec.stream(server, :output)?.next() is none { panic("the server didn't start") }
+  server
+}
