@@ -1,7 +1,10 @@
 // What the scripts share to drive the built server. They need its path in PROGRAM.
 import exec
+import io
 import net
 import server/listener
+
+const data_folder = "script-data"
 
 pub unique type Client { socket: net.Conn, connection: listener.Connection }
 
@@ -61,9 +64,25 @@ pub fn verify(holds: Bool, what: Str) {
 
 pub fn start_server(port: net.Port) -> exec.Child {
   program = Env.get("PROGRAM") else panic("PROGRAM isn't set")
-  command = exec.any_program(program, ["--listen", "127.0.0.1:{port}", "--session-timeout", "5m"])
+  command = exec.any_program(program, [
+    "--listen",
+    "127.0.0.1:{port}",
+    "--data",
+    data_folder,
+    "--session-timeout",
+    "5m",
+  ])
   :started(server) = exec.start(command, exec.Start { output: :pipe, error: :inherit })
     else panic("the server didn't start")
   if Exec.stream(server, :output)?.next() is none { panic("the server didn't start") }
   server
+}
+
+// Runs the check against a new server, and then deletes its data.
+pub fn with_server<E>(port: net.Port, check: fn(edit Client) fails E) {
+  server = start_server(port)
+  var operator = Client(port)
+  check(edit operator)
+  verify(exec.stop(server, :term, 30s) is :exited(0), "the server stops cleanly")
+  io.remove_tree(data_folder)
 }

@@ -1,0 +1,61 @@
+// Times the built server under load. The checks share a script so that they run one at a time.
+import net
+import settings
+import ./client { Client, verify, with_server }
+
+// Returns a request for each of the topics t0 to t99.
+fn for_topics(request: fn(Text) -> Text) -> List<Text> { List.filled_by(100, i => request("t{i}")) }
+
+// ## Nothing to remove
+
+// Gives every topic a group of that name, whose member then leaves.
+fn add_group(port: net.Port, group: Str, origin: Str = "") {
+  for request in for_topics(topic => "JOIN {topic} {group} m{origin}") {
+    var member = Client(port)
+    member.ask_all([request])
+  }
+}
+
+// Returns how many appends one producer makes in a second, under those limits.
+fn count_appends(edit producer: Client, limits: Str) -> Int {
+  producer.ask_all(for_topics(topic => "RETAIN {topic} {limits}"))
+  appends = List.filled_by(1000, i => "APPEND t{i % 100} k{i / 100} " + "v".repeat(100))
+  start = Clock.monotonic()
+  var count = 0
+  while Clock.monotonic() - start < 1s {
+    producer.ask_all(appends)
+    count += appends.size
+  }
+
+  count * 1000 / (Clock.monotonic() - start).ms()
+}
+
+// The limits take turns, so that a busy machine slows them all alike.
+fn check_rates(edit producer: Client, all_limits: [Str]) {
+  var counts = Map<Text, Int>()
+  for _ in 0..3 {
+    for limits in ["- -"] + all_limits {
+      counts.get_or_insert(limits, 0) += count_appends(edit producer, limits)
+    }
+  }
+
+  verify(counts.values().all(it => it * 2 >= counts["- -"]), "limits keep half the rate: {counts}")
+  for request in for_topics(topic => "PARTITIONS {topic}") {
+    verify(producer.list(request).all(line => line.words().get(1) == "0"), "nothing is removed")
+  }
+}
+
+fn check_nothing_to_remove(port: net.Port, edit producer: Client) {
+  producer.ask_all(for_topics(topic => "CREATE {topic} 256"))
+  for i in 0..20 { add_group(port, "idle{i}") }
+  for key in 0..2048 {
+    producer.ask_all(for_topics(topic => "APPEND {topic} k{key} v"))
+  }
+
+  check_rates(edit producer, ["100000000 -", "0 -"])
+}
+
+fn main() {
+  port = settings.port("PORT") else panic("PORT isn't set")
+  with_server(port, operator => check_nothing_to_remove(port, edit operator))
+}
