@@ -52,7 +52,12 @@ fn check_nothing_to_remove(port: net.Port, edit producer: Client) {
     producer.ask_all(for_topics(topic => "APPEND {topic} k{key} v"))
   }
 
-  check_rates(edit producer, ["100000000 -", "0 -"])
+  // Either limit may be out of reach, or make every record due.
+  check_rates(edit producer, ["100000000 -", "0 -", "- 1000000000", "- 0"])
+
+  // The groups that hold the records may be the last of many to be looked at.
+  for i in 0..60 { add_group(port, "busy{i}", origin: " end") }
+  check_rates(edit producer, ["0 0"])
 }
 
 fn main() {
