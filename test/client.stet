@@ -1,4 +1,5 @@
 // What the scripts share to drive the built server. They need its path in PROGRAM.
+import codec
 import exec
 import io
 import net
@@ -57,6 +58,9 @@ pub fn Client.measure(edit self, topic: Str) -> (Int, Int) {
 
   (count, bytes)
 }
+
+// Returns that many bytes that the store can't compress much.
+pub fn random_value(size: Size) -> Text { codec.base64(Random.bytes(size)).first_bytes(size) }
 
 pub fn verify(holds: Bool, what: Str) {
   if not holds { panic("expected that {what}") }
