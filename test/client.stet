@@ -46,17 +46,19 @@ pub fn Client.confirm(edit self, count: Size) {
   }
 }
 
-// Returns the topic's number of kept records, and their size.
-pub fn Client.measure(edit self, topic: Str) -> (Int, Int) {
-  var count = 0, bytes = 0
-  for line in @list("PARTITIONS {topic}") {
+// Returns each partition's number of kept records, and their size.
+pub fn Client.measure_each(edit self, topic: Str) -> List<(Int, Int)> {
+  @list("PARTITIONS {topic}").map(line => {
     [some(start), some(end), some(size)] =
       line.words().map(word => word.to_int())[1..4] else panic("not a partition: {line}")
-    count += end - start
-    bytes += size
-  }
+    (end - start, size)
+  })
+}
 
-  (count, bytes)
+// The same, for the whole topic.
+pub fn Client.measure(edit self, topic: Str) -> (Int, Int) {
+  partitions = @measure_each(topic)
+  (partitions.sum(it => it.0), partitions.sum(it => it.1))
 }
 
 // Returns that many bytes that the store can't compress much.
