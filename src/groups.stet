@@ -5,7 +5,7 @@ import ./balance { MemberId }
 import ./names { Name, Offset, Partition }
 import ./rejection { Rejection }
 import ./roster { Lease, Roster, Slot }
-import ./topics { Topics }
+import ./topics { Place, Topics }
 
 const max_groups_per_topic = 1_000
 
@@ -38,6 +38,18 @@ pub fn Groups.offsets(self, id: GroupId) -> List<Offset> {
   @positions.get(id)?.offsets else fail Rejection.missing
 }
 
+// Returns those of the topic's records that no group still needs. It stops looking at groups once
+// all of them are held, so one that's idle makes this quicker.
+pub fn Groups.not_held(self, topic: Name, take places: List<Place>) -> List<Place> {
+  var free = places
+  for row in @positions.all().under(topic) {
+    if free.is_empty() { break }
+    row.read(group => free.retain(place => group.offsets[place.partition] > place.offset))
+  }
+
+  free
+}
+
 // Returns, for each of the topic's partitions, the lowest of the groups' positions and its end.
 pub fn Groups.passed_by_all(self, topic: Name, take ends: List<Offset>) -> List<Offset> {
   claim if succeeds {
@@ -56,7 +68,7 @@ pub fn Groups.passed_by_all(self, topic: Name, take ends: List<Offset>) -> List<
   lowest
 }
 
-spec fn Groups.is_past(self, id: GroupId, offsets: [Offset]) -> Bool {
+pub spec fn Groups.is_past(self, id: GroupId, offsets: [Offset]) -> Bool {
   every partition in 0..offsets.size {
     if @position(id, partition) is some(position) { position >= offsets[partition] }
   }

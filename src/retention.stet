@@ -1,4 +1,5 @@
 // A topic's limits on its history, and which records they make due for removal.
+import ./names { Name, Partition }
 
 pub type AgeLimit = Int where 0 <= it <= 1_000_000_000_000
 pub type SizeLimit = Int where 0 <= it <= 1_000_000_000_000_000
@@ -18,3 +19,6 @@ pub type Effort = Int
 
 // Handling a row at all takes about as long as a kilobyte of its contents does.
 pub fn effort_for(record_size: Size) -> Effort { 1024 + record_size }
+
+// How much removing to do in one partition.
+pub data Share { topic: Name, partition: Partition, effort: Effort }

@@ -6,7 +6,7 @@ import ./balance { MemberId }
 import ./groups { GroupId, Groups, Origin }
 import ./names { Name, Offset, Partition }
 import ./rejection { Rejection }
-import ./retention { Effort }
+import ./retention { Effort, Share }
 import ./roster { Lease }
 import ./topics { Place, Topics }
 
@@ -144,37 +144,43 @@ pub fn State.rewind_to_start(edit self, id: GroupId) {
   @groups.rewind(id, @topics.starts(id.0))
 }
 
-// Returns the topic's partitions whose oldest record may be removed, each with the offset of the
-// first record that a group still needs.
-pub fn State.removable(self, topic: Name, now: Moment) -> List<Place> {
-  claim if succeeds {
-    every stop in result {
-      every group: Name {
-        if @groups.position((topic, group), stop.partition) is some(position) {
-          stop.offset <= position
-        }
-      }
-    }
-  }
-
-  due = @topics.due_partitions(topic, now)
-  if due.is_empty() { return [] }
-
-  passed = @groups.passed_by_all(topic, @topics.ends(topic))
-  due
-    .filter(partition => @topics.start(topic, partition) < passed[partition])
-    .map(partition => Place { partition, offset: passed[partition] })
+// Returns those of the topic's partitions whose oldest record may be removed.
+pub fn State.removable(self, topic: Name, partitions: [Partition], now: Moment) -> List<Partition> {
+  due = partitions
+    .filter(partition => @topics.is_oldest_due(topic, partition, now))
+    .map(partition => Place { partition, offset: @topics.start(topic, partition) })
+  @groups.not_held(topic, due).map(oldest => oldest.partition)
 }
 
-// Removes the topic's records that are due and that every group is past, until the effort is spent.
-pub fn State.remove_due(edit self, topic: Name, now: Moment, edit effort: Effort) {
+// Removes records that are due and that every group is past. Each partition gets its share in turn,
+// until the effort is spent. Returns how many it reached, or none if it had effort to spare.
+pub fn State.remove_due(edit self, shares: [Share], now: Moment, effort: Effort) -> Size? {
   claim @follows_removal(old self, now)
 
-  for stop in @removable(topic, now) {
+  var left = effort, passed = Map<Name, List<Offset>>()
+  for i, share in shares {
     invariant @follows_removal(old self, now)
+    invariant every topic, offsets in passed {
+      every group: Name { @groups.is_past((topic, group), offsets) }
+    }
 
-    @topics.remove_due(topic, stop, now, edit effort)
+    Share { topic, partition, .. } = share
+    if not @topics.is_oldest_due(topic, partition, now) { continue }
+    if not passed.has(topic) {
+      passed[topic] = @groups.passed_by_all(topic, @topics.ends(topic))
+    }
+
+    stop = Place { partition, offset: passed[topic][partition] }
+    if stop.offset == @topics.start(topic, partition) { continue }
+
+    allowed = min(share.effort, left)
+    var unspent = allowed
+    @topics.remove_due(topic, stop, now, edit unspent)
+    left -= allowed - unspent
+    if left <= 0 { return i + 1 }
   }
+
+  none
 }
 
 // What any number of removals may do.

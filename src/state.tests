@@ -177,8 +177,7 @@ fn state_with(times: [Int], limits: Limits) -> State {
 
 // Returns the partition's start afterward.
 fn State.sweep(edit self, ms: Int, effort: Effort = 1 << 30) -> Offset {
-  var left = effort
-  @remove_due("t", at(ms), edit left)
+  _ = @remove_due([Share { topic: "t", partition: 0, effort: 1 << 30 }], at(ms), effort)
   @topics.start("t", 0)
 }
 
@@ -205,12 +204,41 @@ test "the slowest of a topic's own groups holds its records, and a new group beg
   state.add_group(("tt", "g"), 0)
   state.add_group(("t", "x"), 3)
   state.add_group(("t", "y"), 1)
-  expect state.sweep(0) == 1 and state.removable("t", at(0)).is_empty()
+  expect state.sweep(0) == 1 and state.removable("t", [0], at(0)).is_empty()
 
   state.groups.forget(("t", "y"))
   expect state.sweep(0) == 3
   expect state.add_group(("t", "z"), 2) fails Rejection.range
   expect state.groups.offsets(("t", "z")) == [3]
+}
+
+test "a partition is removable only if its oldest record is due, and no group is still at it" {
+  var state = State {}
+  state.topics.create("t", 2)
+  for key in ["k4", "k4", "k0", "k0"] { _ = state.topics.append("t", key, "", at(10)) }
+
+  state.topics.set_limits("t", Limits { age_ms: 5 })
+  expect state.removable("t", [0, 1], at(15)).is_empty()
+  expect state.removable("t", [0, 1], at(16)) == [0, 1] and state.removable("t", [1], at(16)) == [1]
+
+  state.add_group(("t", each("a", "z")), 1)
+  state.join(("t", "m"), :end, MemberId(2), "m", deadline)
+  expect state.removable("t", [0, 1], at(16)) == [0]
+}
+
+test "each partition gets its own share of a removal, however far the one before it went over" {
+  var state = State {}
+  state.topics.create("t", 2)
+  state.topics.set_limits("t", Limits { bytes: 0 })
+  for _ in 0..5 {
+    _ = state.topics.append("t", "k4", "x".repeat(100_000), at(0))
+    _ = state.topics.append("t", "k0", "", at(0))
+  }
+
+  effort = retention.effort_for(2) * 2
+  shares = List.filled_by(2, partition => Share { topic: "t", partition, effort })
+  expect state.remove_due(shares, at(0), 1 << 30) is none and state.topics.starts("t") == [1, 2]
+  expect state.remove_due(shares, at(0), 100_000) == 1 and state.topics.starts("t") == [2, 2]
 }
 
 test "a removal stops when its effort is spent, but always gets somewhere" {

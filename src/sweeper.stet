@@ -4,15 +4,17 @@ import tasks
 import server/rules
 import server/store
 import ./names { Name }
-import ./retention { Effort }
+import ./retention { Effort, Share }
 import ./state { database }
 
 const check_interval = 500ms
 const retry_delay = 1s
 
-// That's at most 4,096 records, or 256 topics, whose partitions and groups have to be looked at.
+// That's at most 4,096 records.
 const effort_per_change: Effort = 4 << 20
-const effort_per_topic: Effort = 16 << 10
+
+// A change has to look at each topic's partitions and groups, however little it removes.
+const topics_per_change = 256
 
 pub fn run() {
   while tasks.sleep(check_interval) is :woke {
@@ -25,38 +27,42 @@ pub fn run() {
   }
 }
 
-// Topics take turns, so that one's backlog doesn't keep the others waiting.
 fn catch_up() {
   loop {
-    now = Clock.now()
-    topics = store.read_state(database.state(), state => {
-      state.topics.with_limits().filter(topic => not state.removable(topic, now).is_empty())
-    })
-
-    var done: Size = 0, is_behind = false
-    while done < topics.size and sweep(topics[done..]) is some(reached) {
-      done += reached
-      is_behind = true
+    var is_behind = false
+    for topics in database.state().topics.with_limits().chunks(topics_per_change) {
+      if take_turns(topics) { is_behind = true }
     }
 
     if not is_behind { return }
   }
 }
 
-// Makes one change. Returns how many of the topics it reached, or none if it finished them all.
-fn sweep(topics: [Name]) -> Size? {
+// Each topic gets one turn, so that its backlog doesn't keep the others waiting. Returns whether
+// any of them may need another.
+fn take_turns(topics: [Name]) -> Bool {
+  shares = find_backlogs(topics)
+  var done: Size = 0
+  while done < shares.size and remove(shares[done..], effort_per_change) is some(reached) {
+    done += reached
+    while done < shares.size and shares[done].topic == shares[done - 1].topic { done += 1 }
+  }
+
+  done > 0
+}
+
+// Returns a whole change's share for each partition that has records to remove.
+fn find_backlogs(topics: [Name]) -> List<Share> {
+  now = Clock.now()
+  store.read_state(database.state(), state => topics.flat_map(topic => {
+    state.removable(topic, state.topics.partitions(topic), now)
+      .map(partition => Share { topic, partition, effort: effort_per_change })
+  }))
+}
+
+fn remove(shares: [Share], effort: Effort) -> Size? {
   database.change(rules.no_caller(), (state, tx) => {
     tx.allow_when_full()
-    var effort = effort_per_change
-    spec before = state
-    for i, topic in topics {
-      invariant state.follows_removal(before, tx.now)
-
-      state.remove_due(topic, tx.now, edit effort)
-      effort -= effort_per_topic
-      if effort <= 0 { return some(i + 1) }
-    }
-
-    none
+    state.remove_due(shares, tx.now, effort)
   })
 }

@@ -11,12 +11,12 @@ import ./groups { GroupId, Origin }
 import ./history
 import ./lag
 import ./member { Member }
-import ./names { Name }
+import ./names { Name, Partition }
 import ./protocol { Append, Request }
 import ./rejection { Rejection }
-import ./retention { Effort }
+import ./retention { Effort, Share }
 import ./state { State, database }
-import ./topics { Budget }
+import ./topics { Budget, Topics }
 
 const max_requests_per_change = 1_000
 
@@ -183,22 +183,35 @@ fn append_all(appends: [Append]) -> Text {
 }
 
 // The sweeper gets one turn for each of every producer's, so it couldn't keep up with many of them.
-// Appends therefore remove as much from their topic as they add, if that much may go.
+// Appends therefore remove as much from their partition as they add, if that much may go.
 fn remove_share(edit state: State, appends: [Append], now: Moment) {
   claim state.follows_removal(old state, now)
 
-  var efforts = Map<Name, Effort>()
-  for append in appends {
-    efforts.get_or_insert(append.topic, 0) += retention.effort_for(
-      append.key.size + append.value.size
-    )
+  var efforts = Map<Name, Map<Partition, Effort>>()
+  for Share { topic, partition, effort } in shares_of(state.topics, appends) {
+    efforts.get_or_insert(topic, Map()).get_or_insert(partition, 0) += effort
   }
 
-  for topic, edit effort in efforts {
-    invariant state.follows_removal(old state, now)
-
-    state.remove_due(topic, now, edit effort)
+  var shares = List<Share>()
+  for topic, added in efforts {
+    for partition in state.removable(topic, added.keys(), now) {
+      shares.push(Share { topic, partition, effort: added[partition] })
+    }
   }
+
+  _ = state.remove_due(shares, now, Int.max_value())
+}
+
+// Returns how much each of the appends adds to its partition, if its topic has limits.
+fn shares_of(log: Topics, appends: [Append]) -> List<Share> {
+  var shares = List<Share>()
+  for Append { topic, key, value } in appends {
+    if not log.has_limits(topic) { continue }
+    effort = retention.effort_for(key.size + value.size)
+    shares.push(Share { topic, partition: log.partition_for(topic, key), effort })
+  }
+
+  shares
 }
 
 // Returns the group's lag afterward.

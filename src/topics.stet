@@ -117,10 +117,16 @@ pub fn Topics.partition_count(self, topic: Name) -> PartitionCount {
   @partition_counts.get(topic) else fail Rejection.missing
 }
 
+pub fn Topics.partitions(self, topic: Name) -> List<Partition> {
+  List.filled_by(@partition_count(topic), partition => partition)
+}
+
 pub fn Topics.limits(self, topic: Name) -> Limits {
   if not @has(topic) { fail Rejection.missing }
   @retention.get(topic) else Limits {}
 }
+
+pub fn Topics.has_limits(self, topic: Name) -> Bool { @retention.has(topic) }
 
 pub fn Topics.with_limits(self) -> List<Name> { @retention.all().keys() }
 
@@ -152,6 +158,10 @@ fn partition_of(key: RecordKey, partition_count: PartitionCount) -> Partition {
   Int(crc.crc32(0, key)) % partition_count
 }
 
+pub fn Topics.partition_for(self, topic: Name, key: RecordKey) -> Partition {
+  partition_of(key, @partition_count(topic))
+}
+
 pub fn Topics.append(edit self, topic: Name, key: RecordKey, value: Value, now: Moment) -> Place {
   // **Order.** A record goes at the end of a partition that depends only on its key and on the
   // topic's number of partitions.
@@ -181,7 +191,7 @@ pub fn Topics.append(edit self, topic: Name, key: RecordKey, value: Value, now: 
     }
   }
 
-  partition = partition_of(key, @partition_count(topic))
+  partition = @partition_for(topic, key)
   tail = @tails.get((topic, partition)) else Tail { end: 0, latest_time: now }
 
   // Times never go back within a partition, even if the clock does, so they can be searched.
