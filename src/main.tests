@@ -1351,6 +1351,45 @@ test "a damaged record that's due is left where it is, and the server goes on" {
   })
 }
 
+fn random_value(edit rng: random.Rng, size: Size) -> Text {
+  codec.base64(List.filled_by(size, _ => u8(rng.below(256)))).first_bytes(size)
+}
+
+// Restarts the server with one bit of that value changed on disk.
+fn damage(value: Str) {
+  send_sigterm()
+  main_host().edit_disk(disk => {
+    for path, edit bytes in disk.files {
+      if path.ends_with(".table") and bytes.find_bytes(value[100..130]) is some(at) {
+        bytes[at] ^= 1
+      }
+    }
+  })
+
+  start([])
+}
+
+test "a damaged record holds up neither another topic's removal nor its own topic's appends" {
+  set_time_limit(120s)
+  sim.allow_panics(10)
+  var rng = random.new(1)
+  (first, value) = (random_value(edit rng, 400_000), random_value(edit rng, 400_000))
+  with_server(() => {
+    expect ask_all("producer", ["CREATE a 2", "CREATE b 1"]) == ["OK", "OK"]
+    for i in 0..30 {
+      expect ask("producer", "APPEND a bob {if i == 0 { first } else { value }}") == "OK 0 {i}"
+      expect ask("producer", "APPEND b k {value}") == "OK 0 {i}"
+    }
+
+    damage(first)
+    expect ask_last("reader", "READ a 0 0 1") == "ERR unavailable"
+    expect ask_all("admin", ["RETAIN a - 1000000", "RETAIN b - 1000000"]) == ["OK", "OK"]
+    expect partitions("b").starts_with("0 28 30 800002 ") and partitions("a").starts_with("0 0 30 ")
+    expect ask("ann", "APPEND a ann v") == "OK 1 0"
+    expect ask("bob", "APPEND a bob v") is "OK 0 30" | "ERR unavailable"
+  })
+}
+
 // ## Everything at once
 
 test "over the protocol, any order of requests and power failures agrees with a model" (seed: u64) {
