@@ -1390,6 +1390,66 @@ test "a damaged record holds up neither another topic's removal nor its own topi
   })
 }
 
+// Returns the partition's start and end.
+fn range_of(topic: Str, partition: Size) -> (Int, Int) {
+  line = ask("admin", "PARTITIONS {topic}").lines()[1 + partition]
+  [some(first), some(end)] = line.words().map(it => it.to_int())[1..3] else panic("it has both")
+  (first, end)
+}
+
+// Small records share a block of the file, so one bit can damage several, even in two partitions.
+test "wherever damage is, just its partitions keep their due records, and appends get true replies" (
+  seed: u64,
+) {
+  set_time_limit(120s)
+  sim.allow_panics(1000)
+  var rng = random.new(seed)
+  homes = ["a", "b", "c"].flat_map(topic => [(topic, 0, "bob"), (topic, 1, "ann")])
+  size = [300, 5_000, 50_000][rng.below(3)]
+  values = homes.map(_ => List.filled_by(8, _ => random_value(edit rng, size)))
+  target = values[rng.below(6)][[0, 7, rng.below(8)][rng.below(3)]]
+  filler = "APPEND z k " + random_value(edit rng, 400_000)
+  with_server(() => {
+    _ = ask_all("producer", ["CREATE a 2", "CREATE b 2", "CREATE c 2", "CREATE z 1"])
+    for i, (topic, _, key) in homes {
+      _ = ask_all("producer", values[i].map(value => "APPEND {topic} {key} {value}"))
+    }
+
+    // This gets them out of the journal, and into a table's file.
+    for _ in 0..25 { _ = ask("producer", filler) }
+
+    damage(target)
+    first_unreadable = homes.map(
+      ((topic, partition, _)) => List
+        .filled_by(8, i => i)
+        .first_where(offset => {
+          reply = ask("reader", "READ {topic} {partition} {offset} 1")
+          close("reader")
+          reply == "ERR unavailable"
+        })
+        .map(it => Int(it))
+    )
+    expect first_unreadable.any(it => it is not none)
+
+    expect ask_all("admin", ["RETAIN a - 0", "RETAIN b - 0", "RETAIN c - 0"]) == ["OK", "OK", "OK"]
+    saved = homes.map(((topic, partition, key)) => {
+      replies = ask_all("{topic}-{key}", List<Text>.filled(200, "APPEND {topic} {key} v"))
+      confirmed =
+        List.filled_by(replies.count(it => it.starts_with("OK")), i => "OK {partition} {8 + i}")
+      expect replies
+        == if confirmed.size == 200 { confirmed } else { confirmed + ["ERR unavailable"] }
+      8 + confirmed.size
+    })
+
+    wait(2s)
+    for i, (topic, partition, _) in homes {
+      (first, end) = range_of(topic, partition)
+      expect end == saved[i]
+      expect if first_unreadable[i] is some(offset) { first <= offset } else { first == end }
+    }
+  })
+}
+
 // ## Everything at once
 
 test "over the protocol, any order of requests and power failures agrees with a model" (seed: u64) {
