@@ -20,6 +20,7 @@
 - There's no sign-in. Anyone who can reach the port can append, read, commit, rewind and set limits.
 - A record is due if it's older than its topic's age limit, or if it and the later records of its partition are over the size limit. It goes within two seconds of being due and passed by every group, unless there's a large backlog, which holds up no request for over a second.
 - Removal keeps up with steady appends and gives the disk space back. It works on a full disk, as does setting limits, but appends and a new group's first join are refused until there's room.
+- A damaged record is never skipped or removed. For as long as the store accepts writes, removal goes on in every other partition, and it's tried again in the damaged one every ten seconds. An append always gets its reply.
 - Once new limits get OK, nothing more goes under the old ones, and nothing comes back. An offset is never used again.
 - A group is created by its first join, and starts from the oldest records that are kept, or if that join says `end`, from each partition's end. The ends are taken at one moment, and are on disk by the OK. No later join moves it, with the word or without.
 - A group holds back the records from its position on until it's forgotten, even with no members. One that began at the end holds none from before that, unless it's rewound into them.

@@ -100,7 +100,9 @@ Removal takes up to two seconds, or longer for a large backlog. Appends to a top
 
 A partition's *start* is the offset of its oldest kept record, or its end if it has none. Offsets never change, and a new group begins at the starts unless it joins at the end. In `PARTITIONS`, `bytes` is the size of what's kept, and `removed-through` is the time of the last record that was removed, or `-`. If the oldest record is due, `holder` is the first group by name whose position is at it, and otherwise it's `-`. A rewind to a time is refused, and changes nothing, unless that time is in a later millisecond than every partition's `removed-through`.
 
-If appends have filled the disk, `RETAIN` and removal still work, and appends resume once the space is back. That relies on a reserve, which the store frees when the disk fills. If another program takes that space too, you have to free some yourself. A damaged record can't be removed, and holds up other removals and its topic's appends, so restore it from a backup.
+If appends have filled the disk, `RETAIN` and removal still work, and appends resume once the space is back. That relies on a reserve, which the store frees when the disk fills. If another program takes that space too, you have to free some yourself.
+
+**Restore a damaged record from a backup without delay.** It's never skipped or removed, so it holds up removal in its own partition, which the log names. Small records share a block on disk and are damaged together, even across two partitions. Removal goes on everywhere else, and an append that meets the damage gets `ERR unavailable`. But a poll that meets it fails as a whole, so the member gets nothing from its healthy partitions either. And sooner or later the store refuses all appends, even to healthy topics, and a restart doesn't help.
 
 The first start on data from a release without `RETAIN` reads every record, to add up the sizes. That release can't open the folder afterward, so take a backup first.
 

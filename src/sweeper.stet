@@ -3,12 +3,13 @@
 import tasks
 import server/rules
 import server/store
-import ./names { Name }
+import ./names { Name, Partition }
 import ./retention { Effort, Share }
 import ./state { database }
 
 const check_interval = 500ms
 const retry_delay = 1s
+const damage_retry_delay = 10s
 
 // That's at most 4,096 records.
 const effort_per_change: Effort = 4 << 20
@@ -16,10 +17,13 @@ const effort_per_change: Effort = 4 << 20
 // A change has to look at each topic's partitions and groups, however little it removes.
 const topics_per_change = 256
 
+// When to try again in each partition where a record couldn't be read.
+type Sweeper { retry_times: Map<(Name, Partition), MonotonicTime> = Map() }
+
 pub fn run() {
+  var sweeper = Sweeper {}
   while tasks.sleep(check_interval) is :woke {
-    // A change that can't read a record is stopped, which mustn't end the server.
-    tasks.isolated(count_frozen: false, () => catch_up()) catch e {
+    sweeper.catch_up() catch e {
       if tasks.is_canceled() { return }
       Log.line("can't remove records yet: {e}")
       if tasks.sleep(retry_delay) is not :woke { return }
@@ -27,11 +31,11 @@ pub fn run() {
   }
 }
 
-fn catch_up() {
+fn Sweeper.catch_up(edit self) {
   loop {
     var is_behind = false
     for topics in database.state().topics.with_limits().chunks(topics_per_change) {
-      if take_turns(topics) { is_behind = true }
+      if @take_turns(topics) { is_behind = true }
     }
 
     if not is_behind { return }
@@ -40,10 +44,10 @@ fn catch_up() {
 
 // Each topic gets one turn, so that its backlog doesn't keep the others waiting. Returns whether
 // any of them may need another.
-fn take_turns(topics: [Name]) -> Bool {
-  shares = find_backlogs(topics)
+fn Sweeper.take_turns(edit self, topics: [Name]) -> Bool {
+  shares = @without_damaged(find_backlogs(topics))
   var done: Size = 0
-  while done < shares.size and remove(shares[done..], effort_per_change) is some(reached) {
+  while done < shares.size and @sweep(shares[done..], effort_per_change) is some(reached) {
     done += reached
     while done < shares.size and shares[done].topic == shares[done - 1].topic { done += 1 }
   }
@@ -58,6 +62,32 @@ fn find_backlogs(topics: [Name]) -> List<Share> {
     state.removable(topic, state.topics.partitions(topic), now)
       .map(partition => Share { topic, partition, effort: effort_per_change })
   }))
+}
+
+fn Sweeper.without_damaged(edit self, shares: [Share]) -> List<Share> {
+  now = Clock.monotonic()
+  @retry_times.retain((_, time) => time > now)
+  shares.filter(share => not @retry_times.has((share.topic, share.partition)))
+}
+
+// Usually makes one change, and returns what `State.remove_due` does. But the store stops a change
+// that can't read a record, without saying which. Each half of the shares is then tried by itself,
+// until the partition is found and can be left alone for a while.
+fn Sweeper.sweep(edit self, shares: [Share], effort: Effort) -> Size? {
+  decreases shares.size
+
+  tasks.isolated(count_frozen: false, () => remove(shares, effort)) catch tasks.StopReport(stop) {
+    if stop.reason is not :panic { fail stop }
+    if shares.size > 1 {
+      half = shares.size / 2
+      return @sweep(shares[..half], effort) else @sweep(shares[half..], effort).map(it => half + it)
+    }
+
+    Share { topic, partition, .. } = shares[0]
+    Log.line("can't remove records yet from partition {partition} of {topic}: {stop}")
+    @retry_times[(topic, partition)] = Clock.monotonic() + damage_retry_delay
+    none
+  }
 }
 
 fn remove(shares: [Share], effort: Effort) -> Size? {

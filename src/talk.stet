@@ -2,6 +2,7 @@
 // what's on disk.
 import error
 import net
+import tasks
 import server/listener
 import server/rules
 import server/store
@@ -168,9 +169,20 @@ fn gather_commits(edit connection: listener.Connection, first: Commit) -> List<C
   gather(edit connection, first, request => if request is :commit(next) { next } else { none })
 }
 
+// The store stops a change that meets a damaged record, as even an append may when it checks that
+// its offset is unused. That would end the connection with no reply, so this makes it a failure.
+fn fail_if_stopped<R: Copy + Owned>(
+  change: concurrent fn() -> R fails Rejection | error.Error,
+) -> R {
+  tasks.isolated(count_frozen: false, change) catch tasks.StopReport(stop) {
+    failure = error.unavailable("a change was stopped")
+    fail if stop.had_side_effect { failure.as_partly_done() } else { failure }
+  }
+}
+
 // Saves all of the records or none, and returns a line of reply for each.
 fn append_all(appends: [Append]) -> Text {
-  database.change(rules.no_caller(), (state, tx) => {
+  fail_if_stopped(() => database.change(rules.no_caller(), (state, tx) => {
     remove_share(edit state, appends, tx.now)
     var replies = ""
     for append in appends {
@@ -179,7 +191,7 @@ fn append_all(appends: [Append]) -> Text {
     }
 
     replies
-  })
+  }))
 }
 
 // The sweeper gets one turn for each of every producer's, so it couldn't keep up with many of them.
@@ -219,11 +231,11 @@ fn rewind(group: GroupId, to: Moment) -> List<Text> {
   // A first search holds up no writers, and leaves little for the one in the change to do.
   stamp = topics.stamp_for(to)
   guesses = store.read_state(database.state(), state => state.topics.offsets_at(group.0, stamp))
-  database.change(rules.no_caller(), (state, tx) => {
+  fail_if_stopped(() => database.change(rules.no_caller(), (state, tx) => {
     tx.allow_when_full()
     state.rewind(group, to, guesses)
     lag.of_group(state, group)
-  })
+  }))
 }
 
 fn rewind_to_start(group: GroupId) -> List<Text> {
