@@ -1,10 +1,7 @@
 // Checks that limits don't slow the built server's appends much, if nothing can be removed.
 import net
 import settings
-import ./client { Client, verify, with_server }
-
-// Returns a request for each of the topics t0 to t99.
-fn for_topics(request: fn(Text) -> Text) -> List<Text> { List.filled_by(100, i => request("t{i}")) }
+import ./client { Client, for_topics, verify, with_server }
 
 // Gives every topic a group of that name, whose member then leaves.
 fn add_group(port: net.Port, group: Str, origin: Str = "") {
