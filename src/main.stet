@@ -15,6 +15,7 @@ import ./groups { Groups }
 import ./state { State, database }
 import ./sweeper
 import ./talk
+import ./topics { Topics }
 
 // No request can commit or release without `Consumer.commit`'s checks.
 claim never uses Groups.commit except [Consumer.commit]
@@ -25,6 +26,10 @@ claim never uses Groups.rewind except [State.rewind, State.rewind_to_start]
 
 // Or begin a group anywhere but at the starts or the ends.
 claim never uses Groups.join except [State.join]
+
+// Only the sweeper removes records. If requests did, the work that others wait for would grow with
+// the number of clients.
+claim never uses Topics.remove_due except [sweeper.run]
 
 data Options is cli.Cli {
   listen: net.Address,                    // where clients connect

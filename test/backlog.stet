@@ -35,7 +35,33 @@ fn check_burst(port: net.Port, edit operator: Client) {
   }
 }
 
+// Here 500 producers never pause, and each of their appends is to a different partition, all of
+// whose oldest records are large.
+fn check_steady(port: net.Port, edit operator: Client) {
+  topics: List<Text> = ["t0", "t1", "t2", "t3"]
+  operator.ask_all(["CREATE other 2"] + topics.map(topic => "CREATE {topic} 256"))
+  value = random_value(500_000)
+  for i in 0..2048 { operator.ask_all(["APPEND {topics[i % 4]} k{i / 4} {value}"]) }
+
+  operator.ask_all(topics.map(topic => "RETAIN {topic} - 100000"))
+  end = Clock.monotonic() + 4s
+  _ = tasks.all(
+    () => {
+      var client = Client(port)
+      while Clock.monotonic() < end and tasks.sleep(10ms) is :woke {
+        verify(check_prompt_append(edit client).starts_with("OK "), "the other append is confirmed")
+      }
+    },
+    () => tasks.each_index(500, n => {
+      var producer = Client(port)
+      appends = List.filled_by(100, i => "APPEND {topics[i % 4]} k{(n * 25 + i / 4) % 512} v")
+      while Clock.monotonic() < end { producer.ask_all(appends) }
+    }),
+  )
+}
+
 fn main() {
   port = settings.port("PORT") else panic("PORT isn't set")
   with_server(port, operator => check_burst(port, edit operator))
+  with_server(port, operator => check_steady(port, edit operator))
 }
