@@ -1,8 +1,5 @@
 # Notes
 
-## Open questions
-- Should `JOIN … end` move a group that already exists? The ticket says that the group begins at the end, and doesn't say what happens if it has already begun. Moving it would break rule 7, and a consumer with the word in its settings would lose its backlog at every reconnect, against rule 10. So the join is accepted and moves nothing. To skip an existing group's backlog, stop its members, `FORGET` it and join with `end`.
-
 ## Rules that must always hold
 1. A partition never has two owners in a group. It changes hands only once its owner has released it or is out of the group.
 2. Once a group has settled, every partition has an owner, and no member has two more than another.
@@ -15,11 +12,13 @@
 9. A rewind to a time, however finely it's written, replays every finished record that was appended from that time on, or is refused.
 10. A group that begins at the end misses no record that's appended after its join got OK.
 11. A join never moves another group's position.
+12. Removal keeps up with steady appends in every partition, and holds up no request for over a second.
 
 ## Other rules
 - There's no sign-in. Anyone who can reach the port can append, read, commit, rewind and set limits.
-- A record is due if it's older than its topic's age limit, or if it and the later records of its partition are over the size limit. It goes within two seconds of being due and passed by every group, unless there's a large backlog, which holds up no request for over a second.
-- Removal keeps up with steady appends and gives the disk space back. It works on a full disk, as does setting limits, but appends and a new group's first join are refused until there's room.
+- A record is due if it's older than its topic's age limit, or if it and the later records of its partition are over the size limit. It goes within two seconds of being due and passed by every group, unless there's a large backlog, which holds up no request for over a second, however many producers there are.
+- When nothing can be removed, appends run at half their rate without limits, or better.
+- Removal gives the disk space back. It works on a full disk, as does setting limits, but appends and a new group's first join are refused until there's room.
 - A damaged record is never skipped or removed. For as long as the store accepts writes, removal goes on in every other partition, and it's tried again in the damaged one every ten seconds. An append always gets its reply.
 - Once new limits get OK, nothing more goes under the old ones, and nothing comes back. An offset is never used again.
 - A group is created by its first join, and starts from the oldest records that are kept, or if that join says `end`, from each partition's end. The ends are taken at one moment, and are on disk by the OK. No later join moves it, with the word or without.

@@ -96,7 +96,7 @@ The word does nothing if the group already exists. So leave it in your consumers
 ## Removing old records
 A record's size is the bytes of its key and value. It's *due* if it's more than `age-ms` old, or if it and the later records of its partition add up to more than `bytes`. The server removes due records, oldest first, once every group of the topic has committed past them. So a group that nobody reads any more holds its records until you `FORGET` it, and a topic with no groups keeps only what its limits allow. An append is never refused for being over a limit.
 
-Removal takes up to two seconds, or longer for a large backlog. Appends to a topic with limits do some of that work, so that it keeps up with them. The disk space comes back a little later, and the files may take two or three times the size of what's kept.
+Removal takes up to two seconds, or longer for a large backlog. It keeps up with appends in every partition, because appends to topics with limits wait in line whenever they get about 8 MB ahead of it, counting a kilobyte extra for each record. No other request waits in that line. Producers that already keep the server fully busy therefore get less done while records are being removed: about a third to a half as much during a backlog. The disk space comes back a little later, and the files may take two or three times the size of what's kept.
 
 A partition's *start* is the offset of its oldest kept record, or its end if it has none. Offsets never change, and a new group begins at the starts unless it joins at the end. In `PARTITIONS`, `bytes` is the size of what's kept, and `removed-through` is the time of the last record that was removed, or `-`. If the oldest record is due, `holder` is the first group by name whose position is at it, and otherwise it's `-`. A rewind to a time is refused, and changes nothing, unless that time is in a later millisecond than every partition's `removed-through`.
 
@@ -126,7 +126,7 @@ The first start on data from a release without `RETAIN` reads every record, to a
 - *Rewinds.* A rewind to a time moves each position back to the first record that's stamped in that time's millisecond or later, and never forward. It's refused, with nothing changed, exactly when there's no such group or a partition's `removed-through` is in that millisecond or later. A rewind to `start` moves each position to its partition's start. Either kind ends every epoch in the group, so an earlier commit can't undo it, and touches no other group.
 - *Records.* An append goes after every earlier record with its key. A read returns the log's own records in order, with none left out, and is refused if it begins before the start.
 
-It's also proved that only these functions call the code that saves a join, commit, release or rewind.
+It's also proved that only these functions call the code that saves a join, commit, release or rewind, and that only the background sweeper removes records.
 
 **Checked on every write:** no position is past its partition's end. A commit of what a member's polls returned is proved to pass that check. Each removal also checks that it's about to delete just the records that it chose.
 
@@ -141,13 +141,15 @@ It's also proved that only these functions call the code that saves a join, comm
 - The protocol and its limits, and that each request reaches the right function with the right arguments, such as the word `end`.
 - That confirmed appends, new groups, commits, rewinds and limits survive crashes and power failures.
 - The timeouts, that a departure is noticed, that members who answer at once settle on a slow disk, and that partitions take turns.
-- That removal happens in time, keeps up with appends and makes room on a full disk. A backlog by itself is tested to hold up no request for over a second, but with many producers it can (see REVIEWS.md).
+- That removal happens in time, keeps up with appends in every partition and makes room on a full disk.
+- That a backlog holds up no other request for over a second, with up to 500 producers appending to it, and that appends keep half their rate when nothing can be removed.
+- That removal goes on around a damaged record, and that appends still get replies.
 - The lag and `PARTITIONS` reports, and that older data gets its sizes.
 
-Two models check the rules over random steps, one of them through the protocol. No test covers the reserve that lets commits and rewinds through when the disk is nearly full.
+Two models check the rules over random steps, one of them through the protocol. The scripts in test/ run the built server at full size and under load, and slow/ has one that's too long for the gate. No test covers the reserve that lets commits and rewinds through when the disk is nearly full.
 
 ## Where things are
 - **topics** has the log, with its parts **sizes** and **removal**, and **groups** has each group's positions and roster. Both are in the one store, **state**, which has the rules for every change.
 - **balance** plans who should own what, **fewest_moves** proves that plan the shortest, and **roster** hands partitions over.
 - **consumer** works out what a member is due, **retention** says which records are due, and **lag** and **history** make the operators' reports.
-- **talk**, **protocol** and **member** serve a connection, and in the background **coordinator** removes members and **sweeper** removes records.
+- **talk**, **protocol** and **member** serve a connection, and in the background **coordinator** removes members and **sweeper** removes records. **ledger** keeps appends in step with the sweeper.

@@ -12,6 +12,7 @@ import server/saved_state_disk
 import ./consumer { Consumer }
 import ./coordinator { Door, Doorman, Timeouts }
 import ./groups { Groups }
+import ./ledger { Books, Ledger }
 import ./state { State, database }
 import ./sweeper
 import ./talk
@@ -74,7 +75,9 @@ fn main() {
   system.private_file_modes()  // so that this machine's other users can't read the records
   options = cli.read<Options>("partlog")
   data: Path = options.data?.path() else "data"
-  with saved_state.Store = saved_state_disk.open_in(database, data), Door = Doorman() {
+  with saved_state.Store = saved_state_disk.open_in(database, data),
+      Door = Doorman(),
+      Ledger = Books() {
     database.upkeep().run(() => {
       measure_old_partitions()
       run_listener(options)

@@ -5,8 +5,8 @@ import sim
 import tasks
 import time
 import server/scenarios {
-  becomes_true, checkpoint, close, kill, main_host, move_clock, power_loss, send_sigterm,
-  set_disk_fault, start, wait, write_bytes,
+  becomes_true, checkpoint, close, consistently, kill, main_host, move_clock, power_loss,
+  send_sigterm, set_disk_fault, start, wait, write_bytes,
 }
 import ./model { Model }
 import ./scenes { ask, ask_all, ask_last, ask_untimed }
@@ -860,14 +860,78 @@ test "a rewind takes a time as the start of its millisecond, for where it goes a
   })
 }
 
-test "appends remove as much as they add, so removal keeps up however many there are" {
+// Topic t has a limit of 1 MB and two partitions.
+fn with_busy_topic(scene: fn()) {
   with_server(() => {
-    expect ask("producer", "CREATE t 1\nRETAIN t - 20") == "OK\nOK"
+    expect ask_all("admin", ["CREATE t 2", "CREATE other 1", "RETAIN t - 1000000"])
+      == ["OK", "OK", "OK"]
+    scene()
+  })
+}
 
-    // These are all answered before the sweeper's next turn. Only the last batch is over the limit.
-    batch = "APPEND t k 1234\n".repeat(each(1, 30)) + "TOPICS\n"
-    reply = ask("producer", batch.repeat(10) + "APPEND t k 1234\n".repeat(40) + "PARTITIONS t")
-    expect reply.lines().last()?.words().get(3) == "220"
+// Has 60 producers append 30 MB to t at once, half in each partition. Returns their replies.
+fn append_in_crowd() -> List<Text> {
+  value = "x".repeat(500_000)
+  tasks.map_index(60, i => {
+    key = if i % 2 == 0 { "k4" } else { "k0" }
+    ask_all("producer-{i}", ["APPEND t {key} {value}"]).join("\n")
+  })
+}
+
+fn size_of(topic: Str) -> Int {
+  ask("admin", "PARTITIONS {topic}")
+    .lines()[1..]
+    .sum(line => line.words().get(3)?.to_int() else panic("a partition has a size"))
+}
+
+test "a crowd waits its turn for removal, which keeps up, and another topic's append goes ahead" {
+  set_time_limit(120s)
+  with_busy_topic(() => {
+    set_disk_fault(:slow(100ms))
+    _ = tasks.all(
+      () => {
+        for _ in 0..2 {
+          expect append_in_crowd().all(reply => reply.starts_with("OK "))
+        }
+      },
+      () => {
+        expect becomes_true(1s, () => size_of("t") > 0)
+        expect ask("admin", "APPEND other k v") == "OK 0 0" and range_of("t", 0).1 < 30
+        expect consistently(20s, () => size_of("t") < 20_000_000)
+      },
+    )
+
+    expect partitions("t").count(" 59 60 500002 ") == 2
+  })
+}
+
+test "appends that fail, or that a group holds, never leave those behind them waiting" {
+  set_time_limit(120s)
+  with_busy_topic(() => {
+    if each(true, false) {
+      join("ann")
+    } else {
+      set_disk_fault(:full)
+      expect append_in_crowd().all(reply => reply == "ERR unavailable")
+      for i in 0..60 { close("producer-{i}") }
+      set_disk_fault(:ok)
+      wait(5s)
+    }
+
+    expect append_in_crowd().all(reply => reply.starts_with("OK "))
+  })
+}
+
+test "a shutdown answers the appends that are waiting their turn" {
+  set_time_limit(120s)
+  with_busy_topic(() => {
+    set_disk_fault(:slow(10ms))
+    (replies, _) = tasks.all(append_in_crowd, () => {
+      expect becomes_true(1s, () => size_of("t") > 0)
+      send_sigterm()
+    })
+
+    expect replies.all(reply => reply.starts_with("OK "))
   })
 }
 

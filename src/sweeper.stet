@@ -3,6 +3,7 @@
 import tasks
 import server/rules
 import server/store
+import ./ledger { Debts }
 import ./names { Name, Partition }
 import ./retention { Effort, Share }
 import ./state { database }
@@ -21,6 +22,10 @@ const topics_per_change = 256
 type Sweeper { retry_times: Map<(Name, Partition), MonotonicTime> = Map() }
 
 pub fn run() {
+  _ = tasks.all(() => clear_backlogs(), () => keep_up_with_appends())
+}
+
+fn clear_backlogs() {
   var sweeper = Sweeper {}
   while tasks.sleep(check_interval) is :woke {
     sweeper.catch_up() catch e {
@@ -64,6 +69,39 @@ fn find_backlogs(topics: [Name]) -> List<Share> {
   }))
 }
 
+// Debts that can't be paid are dropped, and `clear_backlogs` finds any records that this leaves.
+fn keep_up_with_appends() {
+  var sweeper = Sweeper {}
+  while ledger.next_debts() is some(debts) {
+    for topics in debts.keys().chunks(topics_per_change) {
+      sweeper.pay(debts, topics) catch e {
+        if tasks.is_canceled() { return }
+        Log.line("can't remove records yet: {e}")
+      }
+    }
+  }
+}
+
+fn Sweeper.pay(edit self, debts: Debts, topics: [Name]) {
+  shares = @without_damaged(find_payable(debts, topics))
+  if shares.is_empty() { return }
+
+  // Removal also reads the record that it stops at, so it may take twice what was appended. It
+  // would take far more if each small share met a large record, so it ends there, largest shares
+  // first.
+  _ = @sweep(shares.sorted_by(share => -share.effort), 2 * shares.sum(share => share.effort))
+}
+
+// Returns the debts of those of the topics' partitions that have records to remove.
+fn find_payable(debts: Debts, topics: [Name]) -> List<Share> {
+  now = Clock.now()
+  store.read_state(database.state(), state => topics.flat_map(topic => {
+    efforts = debts[topic]
+    state.removable(topic, efforts.keys(), now)
+      .map(partition => Share { topic, partition, effort: efforts[partition] })
+  }))
+}
+
 fn Sweeper.without_damaged(edit self, shares: [Share]) -> List<Share> {
   now = Clock.monotonic()
   @retry_times.retain((_, time) => time > now)
@@ -77,7 +115,7 @@ fn Sweeper.sweep(edit self, shares: [Share], effort: Effort) -> Size? {
   decreases shares.size
 
   tasks.isolated(count_frozen: false, () => remove(shares, effort)) catch tasks.StopReport(stop) {
-    if stop.reason is not :panic { fail stop }
+    if stop.reason is not :panic or tasks.is_canceled() { fail stop }
     if shares.size > 1 {
       half = shares.size / 2
       return @sweep(shares[..half], effort) else @sweep(shares[half..], effort).map(it => half + it)

@@ -11,12 +11,13 @@ import ./coordinator { Timeouts }
 import ./groups { GroupId, Origin }
 import ./history
 import ./lag
+import ./ledger
 import ./member { Member }
-import ./names { Name, Partition }
+import ./names { Name }
 import ./protocol { Append, Request }
 import ./rejection { Rejection }
-import ./retention { Effort, Share }
-import ./state { State, database }
+import ./retention { Share }
+import ./state { database }
 import ./topics { Budget, Topics }
 
 const max_requests_per_change = 1_000
@@ -182,8 +183,12 @@ fn fail_if_stopped<R: Copy + Owned>(
 
 // Saves all of the records or none, and returns a line of reply for each.
 fn append_all(appends: [Append]) -> Text {
-  fail_if_stopped(() => database.change(rules.no_caller(), (state, tx) => {
-    remove_share(edit state, appends, tx.now)
+  shares = shares_of(database.state().topics, appends)
+  ledger.in_turn(shares, () => fail_if_stopped(() => save_appends(appends)))
+}
+
+fn save_appends(appends: [Append]) -> Text {
+  database.change(rules.no_caller(), (state, tx) => {
     var replies = ""
     for append in appends {
       place = state.topics.append(append.topic, append.key, append.value, tx.now)
@@ -191,27 +196,7 @@ fn append_all(appends: [Append]) -> Text {
     }
 
     replies
-  }))
-}
-
-// The sweeper gets one turn for each of every producer's, so it couldn't keep up with many of them.
-// Appends therefore remove as much from their partition as they add, if that much may go.
-fn remove_share(edit state: State, appends: [Append], now: Moment) {
-  claim state.follows_removal(old state, now)
-
-  var efforts = Map<Name, Map<Partition, Effort>>()
-  for Share { topic, partition, effort } in shares_of(state.topics, appends) {
-    efforts.get_or_insert(topic, Map()).get_or_insert(partition, 0) += effort
-  }
-
-  var shares = List<Share>()
-  for topic, added in efforts {
-    for partition in state.removable(topic, added.keys(), now) {
-      shares.push(Share { topic, partition, effort: added[partition] })
-    }
-  }
-
-  _ = state.remove_due(shares, now, Int.max_value())
+  })
 }
 
 // Returns how much each of the appends adds to its partition, if its topic has limits.

@@ -41,7 +41,9 @@ fn check_steady(port: net.Port, edit operator: Client) {
   topics: List<Text> = ["t0", "t1", "t2", "t3"]
   operator.ask_all(["CREATE other 2"] + topics.map(topic => "CREATE {topic} 256"))
   value = random_value(500_000)
-  for i in 0..2048 { operator.ask_all(["APPEND {topics[i % 4]} k{i / 4} {value}"]) }
+  for i in 0..2048 {
+    operator.ask_all(["APPEND {topics[i % 4]} k{i / 4} {value}"])
+  }
 
   operator.ask_all(topics.map(topic => "RETAIN {topic} - 100000"))
   end = Clock.monotonic() + 4s

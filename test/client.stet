@@ -62,7 +62,9 @@ pub fn Client.measure(edit self, topic: Str) -> (Int, Int) {
 }
 
 // Returns a request for each of the topics t0 to t99.
-pub fn for_topics(request: fn(Text) -> Text) -> List<Text> { List.filled_by(100, i => request("t{i}")) }
+pub fn for_topics(request: fn(Text) -> Text) -> List<Text> {
+  List.filled_by(100, i => request("t{i}"))
+}
 
 // Returns that many bytes that the store can't compress much.
 pub fn random_value(size: Size) -> Text { codec.base64(Random.bytes(size)).first_bytes(size) }

@@ -1,0 +1,40 @@
+const megabyte: Effort = 1 << 20
+
+fn share_of(topic: Name, partition: Partition, effort: Effort) -> Share {
+  Share { topic, partition, effort }
+}
+
+test "debts add up by partition, and are taken once there are enough" {
+  var books = Books()
+  books.charge([share_of("a", 1, megabyte), share_of("b", 1, megabyte), share_of("a", 1, megabyte)])
+  expect not books.is_payment_due()
+
+  books.charge([share_of("a", 0, megabyte)])
+  expect books.is_payment_due()
+  debts = books.take_debts()
+  expect debts["a"] == Map.of_pairs([(0, megabyte), (1, 2 * megabyte)])
+    and debts["b"][1] == megabyte
+  expect not books.is_payment_due() and books.take_debts().is_empty()
+}
+
+test "appends of any sizes all get a turn, in order, and only so many between two payments" (
+  sizes: List<u16>,
+) {
+  var books = Books()
+  efforts = sizes.map(size => 1 + Int(size) * 200)
+  var places = List<Effort>()
+  for effort in efforts { places.push(books.get_in_line(effort)) }
+
+  var since_payment = 0
+  for i, place in places {
+    if not books.is_turn_of(place) {
+      expect books.is_payment_due() and not places[i..].any(later => books.is_turn_of(later))
+      _ = books.take_debts()
+      since_payment = 0
+    }
+
+    expect books.is_turn_of(place) and since_payment < 8 * megabyte
+    books.charge([share_of("t", 0, efforts[i])])
+    since_payment += efforts[i]
+  }
+}
