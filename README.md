@@ -126,7 +126,7 @@ The first start on data from a release without `RETAIN` reads every record, to a
 - *Rewinds.* A rewind to a time moves each position back to the first record that's stamped in that time's millisecond or later, and never forward. It's refused, with nothing changed, exactly when there's no such group or a partition's `removed-through` is in that millisecond or later. A rewind to `start` moves each position to its partition's start. Either kind ends every epoch in the group, so an earlier commit can't undo it, and touches no other group.
 - *Records.* An append goes after every earlier record with its key. A read returns the log's own records in order, with none left out, and is refused if it begins before the start.
 
-It's also proved that only these functions call the code that saves a join, commit, release or rewind, and that only the background sweeper removes records.
+It's also proved that only these functions call the code that saves a join, commit, release or rewind, and that only the background sweeper calls the code that removes records.
 
 **Checked on every write:** no position is past its partition's end. A commit of what a member's polls returned is proved to pass that check. Each removal also checks that it's about to delete just the records that it chose.
 
@@ -142,7 +142,8 @@ It's also proved that only these functions call the code that saves a join, comm
 - That confirmed appends, new groups, commits, rewinds and limits survive crashes and power failures.
 - The timeouts, that a departure is noticed, that members who answer at once settle on a slow disk, and that partitions take turns.
 - That removal happens in time, keeps up with appends in every partition and makes room on a full disk.
-- That a backlog holds up no other request for over a second, with up to 500 producers appending to it, and that appends keep half their rate when nothing can be removed.
+- That a backlog holds up no other request for over a second, with up to 500 producers appending to it. Their own appends aren't timed (see the open question in NOTES.md).
+- That appends keep half their rate when nothing can be removed, with 100 topics of 256 partitions and up to 80 groups each.
 - That removal goes on around a damaged record, and that appends still get replies.
 - The lag and `PARTITIONS` reports, and that older data gets its sizes.
 
