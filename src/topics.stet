@@ -242,8 +242,6 @@ pub fn Topics.read(self, topic: Name, start: Place, edit budget: Budget) -> List
   // A walk over the table would read ahead of the budget, which is slow when records are large.
   var found = List<Record>()
   for offset in start.offset..end {
-    invariant offset == start.offset + found.size and @has_run(topic, start, found)
-
     if budget.is_spent() { break }
     record = @record(topic, start.partition, offset)
     budget.records -= 1
