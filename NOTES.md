@@ -1,7 +1,7 @@
 # Notes
 
 ## Open questions
-- Does rule 12's second cover the producers themselves, once there are so many that they wait about that long with no limits at all? Removal can't keep up with them without taking some of their time. So they wait in line for it, and all other requests go ahead. With 1,000 producers that each sent 100 appends to a backlog, an unrelated append took 0.2 s, but their own took up to 1.7 s, against 0.8 s with no limits.
+- Does rule 12's second cover the producers themselves, once there are so many that they wait about that long with no limits at all? Removal can't keep up with them without taking some of their time. So they wait in line for it, and other requests go ahead. With 1,000 producers that each sent 100 appends to a backlog, an unrelated append took 0.2 s, but their own took up to 1.7 s, against 0.8 s with no limits.
 
 ## Rules that must always hold
 1. A partition never has two owners in a group. It changes hands only once its owner has released it or is out of the group.

@@ -10,6 +10,10 @@ import ./retention { Effort, Share }
 const min_payment: Effort = 4 << 20
 const max_outstanding: Effort = 8 << 20
 
+// Other appends go ahead of those that are waiting, up to this much for each payment. The rest wait
+// too, or a crowd of them would take nearly all of the store's time.
+const max_overtaking: Effort = 1 << 20
+
 const payment_due = tasks.Notify.new()
 const room_made = tasks.Notify.new()
 
@@ -18,44 +22,67 @@ pub type Debts = Map<Name, Map<Partition, Effort>>
 
 pub shared port Ledger = Books { get_in_line, is_turn_of, charge, is_payment_due, take_debts }
 
-// `lined_up` and `taken` are running totals, and `owed` is that of the debts.
-pub type Books { lined_up: Effort = 0, taken: Effort = 0, owed: Effort = 0, debts: Debts = Map() }
+// A place in line is the effort of all the appends that got in line before.
+pub type Books {
+  next_place: Effort = 0,
+  last_debtor_place: Effort = 0,
+  taken: Effort = 0,     // The effort of the appends that ended before the last payment.
+  ended: Effort = 0,     // The effort of those that have ended since.
+  overtook: Effort = 0,  // The effort of those that have gone ahead of the line since.
+  debts: Debts = Map(),
+}
 
 pub fn Books.new() -> Books { Books {} }
 
-// Returns the place in line, which is the effort of all that came before.
-pub fn Books.get_in_line(edit self, effort: Effort) -> Effort {
-  replace(edit @lined_up, @lined_up + effort)
+// Returns the appends' place, or none if they needn't take one.
+pub fn Books.get_in_line(edit self, effort: Effort, leaves_debts: Bool) -> Effort? {
+  if leaves_debts {
+    @last_debtor_place = @next_place
+  } else if @is_turn_of(@last_debtor_place) {
+    return none
+  } else if @overtook < max_overtaking {
+    @overtook += effort
+    return none
+  }
+
+  replace(edit @next_place, @next_place + effort)
 }
 
 pub fn Books.is_turn_of(self, place: Effort) -> Bool { place - @taken < max_outstanding }
 
-pub fn Books.charge(edit self, shares: [Share]) {
+pub fn Books.charge(edit self, effort: Effort, shares: [Share]) {
+  @ended += effort
   for share in shares {
     @debts
       .get_or_insert_by(share.topic, () => Map())
       .get_or_insert(share.partition, 0) += share.effort
-    @owed += share.effort
   }
 
   if @is_payment_due() { payment_due.wake_all() }
 }
 
-pub fn Books.is_payment_due(self) -> Bool { @owed >= min_payment }
+pub fn Books.is_payment_due(self) -> Bool { @ended >= min_payment }
 
 pub fn Books.take_debts(edit self) -> Debts {
-  @taken += replace(edit @owed, 0)
+  @taken += replace(edit @ended, 0)
+  @overtook = 0
   room_made.wake_all()
   replace(edit @debts, Map())
 }
 
 // However its appends end, it's dropped and charged, or those behind it would wait forever.
-unique type Ticket { place: Effort, shares: List<Share> } cleanup Ledger.charge(shares)
+unique type Ticket { place: Effort, effort: Effort, shares: List<Share> }
+  cleanup Ledger.charge(effort, shares)
 
-// Calls `append` in its turn, and then leaves the shares as debts.
-pub fn in_turn<R: Owned, E>(take shares: List<Share>, append: fn() -> R fails E) -> R fails E {
-  if shares.is_empty() { return append() }
-  ticket = Ticket { place: Ledger.get_in_line(shares.sum(share => share.effort)), shares }
+// Calls `append` in its turn, and then leaves the shares as debts. `effort` is that of all that it
+// appends, to topics with limits or without.
+pub fn in_turn<R: Owned, E>(
+  effort: Effort,
+  take shares: List<Share>,
+  append: fn() -> R fails E,
+) -> R fails E {
+  place = Ledger.get_in_line(effort, leaves_debts: not shares.is_empty()) else return append()
+  ticket = Ticket { place, effort, shares }
 
   // This only gives up if the task is canceled, and then the store saves nothing.
   _ = room_made.wait_until(forever, () => Ledger.is_turn_of(ticket.place))

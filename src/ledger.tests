@@ -6,10 +6,14 @@ fn share_of(topic: Name, partition: Partition, effort: Effort) -> Share {
 
 test "debts add up by partition, and are taken once there are enough" {
   var books = Books()
-  books.charge([share_of("a", 1, megabyte), share_of("b", 1, megabyte), share_of("a", 1, megabyte)])
+  books.charge(3 * megabyte, [
+    share_of("a", 1, megabyte),
+    share_of("b", 1, megabyte),
+    share_of("a", 1, megabyte),
+  ])
   expect not books.is_payment_due()
 
-  books.charge([share_of("a", 0, megabyte)])
+  books.charge(megabyte, [share_of("a", 0, megabyte)])
   expect books.is_payment_due()
   debts = books.take_debts()
   expect debts["a"] == Map.of_pairs([(0, megabyte), (1, 2 * megabyte)])
@@ -23,7 +27,9 @@ test "appends of any sizes all get a turn, in order, and only so many between tw
   var books = Books()
   efforts = sizes.map(size => 1 + Int(size) * 200)
   var places = List<Effort>()
-  for effort in efforts { places.push(books.get_in_line(effort)) }
+  for effort in efforts {
+    places.push(books.get_in_line(effort, leaves_debts: true) else panic("a debtor gets a place"))
+  }
 
   var since_payment = 0
   for i, place in places {
@@ -34,7 +40,27 @@ test "appends of any sizes all get a turn, in order, and only so many between tw
     }
 
     expect books.is_turn_of(place) and since_payment < 8 * megabyte
-    books.charge([share_of("t", 0, efforts[i])])
+    books.charge(efforts[i], [share_of("t", 0, efforts[i])])
     since_payment += efforts[i]
   }
+}
+
+test "appends that leave no debts wait only if they're a crowd, and debtors are waiting too" {
+  var books = Books()
+  expect books.get_in_line(8 * megabyte, leaves_debts: true) == 0
+  for _ in 0..99 {
+    expect books.get_in_line(megabyte, leaves_debts: false) is none
+  }
+
+  for payment in 0..2 {
+    expect books.get_in_line(8 * megabyte, leaves_debts: true) is some(place)
+      and not books.is_turn_of(place)
+    expect books.get_in_line(megabyte, leaves_debts: false) is none
+    expect books.get_in_line(megabyte, leaves_debts: false) == (16 + 9 * payment) * megabyte
+
+    books.charge(8 * megabyte, [])
+    _ = books.take_debts()
+  }
+
+  expect books.get_in_line(megabyte, leaves_debts: false) is none
 }

@@ -16,7 +16,7 @@ import ./member { Member }
 import ./names { Name }
 import ./protocol { Append, Request }
 import ./rejection { Rejection }
-import ./retention { Share }
+import ./retention { Effort, Share }
 import ./state { database }
 import ./topics { Budget, Topics }
 
@@ -184,7 +184,7 @@ fn fail_if_stopped<R: Copy + Owned>(
 // Saves all of the records or none, and returns a line of reply for each.
 fn append_all(appends: [Append]) -> Text {
   shares = shares_of(database.state().topics, appends)
-  ledger.in_turn(shares, () => fail_if_stopped(() => save_appends(appends)))
+  ledger.in_turn(appends.sum(effort_of), shares, () => fail_if_stopped(() => save_appends(appends)))
 }
 
 fn save_appends(appends: [Append]) -> Text {
@@ -199,13 +199,19 @@ fn save_appends(appends: [Append]) -> Text {
   })
 }
 
+fn effort_of(append: Append) -> Effort { retention.effort_for(append.key.size + append.value.size) }
+
 // Returns how much each of the appends adds to its partition, if its topic has limits.
 fn shares_of(log: Topics, appends: [Append]) -> List<Share> {
   var shares = List<Share>()
-  for Append { topic, key, value } in appends {
+  for append in appends {
+    topic = append.topic
     if not log.has_limits(topic) { continue }
-    effort = retention.effort_for(key.size + value.size)
-    shares.push(Share { topic, partition: log.partition_for(topic, key), effort })
+    shares.push(Share {
+      topic,
+      partition: log.partition_for(topic, append.key),
+      effort: effort_of(append),
+    })
   }
 
   shares

@@ -1,7 +1,8 @@
 // Checks that limits don't slow the built server's appends much, if nothing can be removed.
 import net
 import settings
-import ./client { Client, for_topics, verify, with_server }
+import tasks
+import ./client { Client, for_topics, random_value, verify, with_server }
 
 // Gives every topic a group of that name, whose member then leaves.
 fn add_group(port: net.Port, group: Str, origin: Str = "") {
@@ -55,7 +56,24 @@ fn check_nothing_to_remove(port: net.Port, edit producer: Client) {
   check_rates(edit producer, ["0 0"])
 }
 
+// Two equal crowds append, one of them to a topic with limits. It may have to wait in line, but has
+// to keep at least half of its fair share.
+fn check_rival_crowds(port: net.Port, edit operator: Client) {
+  operator.ask_all(["CREATE t 1", "CREATE u 1", "RETAIN t 100000000 -"])
+  value = random_value(500_000)
+  end = Clock.monotonic() + 3s
+  tasks.each_index(200, i => {
+    var producer = Client(port)
+    append = "APPEND {if i % 2 == 0 { "t" } else { "u" }} k {value}"
+    while Clock.monotonic() < end { producer.ask_all([append]) }
+  })
+
+  (limited, unlimited) = (operator.measure("t").0, operator.measure("u").0)
+  verify(limited * 3 >= unlimited, "limits keep half the share: {limited} to {unlimited}")
+}
+
 fn main() {
   port = settings.port("PORT") else panic("PORT isn't set")
   with_server(port, operator => check_nothing_to_remove(port, edit operator))
+  with_server(port, operator => check_rival_crowds(port, edit operator))
 }
