@@ -102,7 +102,7 @@ A partition's *start* is the offset of its oldest kept record, or its end if it 
 
 If appends have filled the disk, `RETAIN` and removal still work, and appends resume once the space is back. That relies on a reserve, which the store frees when the disk fills. If another program takes that space too, you have to free some yourself.
 
-**Restore a damaged record from a backup without delay.** It's never skipped or removed, so it holds up removal in its own partition, which the log names. Small records share a block on disk and are damaged together, even across two partitions. Removal goes on everywhere else, and an append that meets the damage gets `ERR unavailable`. But a poll that meets it fails as a whole, so the member gets nothing from its healthy partitions either. And sooner or later the store refuses all appends, even to healthy topics, and a restart doesn't help.
+**Restore a damaged record from a backup without delay.** It's never skipped or removed, so it holds up removal in its own partition, which the log names. Small records share a block on disk and are damaged together, even across two partitions, and if that block has the store's own catalog, the server exits with 4 at its next start. Removal goes on everywhere else, and an append that meets the damage gets `ERR unavailable`. But a poll that meets it fails as a whole, so the member gets nothing from its healthy partitions either. And sooner or later the store refuses all appends, even to healthy topics, and a restart doesn't help.
 
 The first start on data from a release without `RETAIN` reads every record, to add up the sizes. That release can't open the folder afterward, so take a backup first.
 

@@ -1419,14 +1419,15 @@ fn random_value(edit rng: random.Rng, size: Size) -> Text {
   codec.base64(List.filled_by(size, _ => u8(rng.below(256)))).first_bytes(size)
 }
 
-// Restarts the server with one bit of that value changed on disk.
+// Restarts the server with one bit of that value changed on disk. Compression may have broken up
+// any one piece of it, so this takes the first that's whole.
 fn damage(value: Str) {
   send_sigterm()
   main_host().edit_disk(disk => {
     for path, edit bytes in disk.files {
-      if path.ends_with(".table") and bytes.find_bytes(value[100..130]) is some(at) {
-        bytes[at] ^= 1
-      }
+      if not path.ends_with(".table") { continue }
+      places = value.bytes[100..300].chunks(20).filter_map(piece => bytes.find_bytes(piece))
+      if places.first() is some(at) { bytes[at] ^= 1 }
     }
   })
 
@@ -1482,7 +1483,11 @@ test "wherever damage is, just its partitions keep their due records, and append
     // This gets them out of the journal, and into a table's file.
     for _ in 0..25 { _ = ask("producer", filler) }
 
+    // A file's first block also has the store's catalog, without which the server can't start.
+    since = checkpoint()
     damage(target)
+    if since.exit_codes() == [0, 4] and since.was_logged("saved rows can't be read") { return }
+
     first_unreadable = homes.map(
       ((topic, partition, _)) => List
         .filled_by(8, i => i)
@@ -1511,6 +1516,21 @@ test "wherever damage is, just its partitions keep their due records, and append
       expect end == saved[i]
       expect if first_unreadable[i] is some(offset) { first <= offset } else { first == end }
     }
+  })
+}
+
+test "the server doesn't start if the damage is in the block that has the store's catalog" {
+  set_time_limit(120s)
+  sim.allow_panics(1)
+  var rng = random.new(1)
+  (first, filler) = (random_value(edit rng, 300), random_value(edit rng, 400_000))
+  with_server(() => {
+    expect ask_all("producer", ["CREATE a 1", "APPEND a k {first}"]) == ["OK", "OK 0 0"]
+    for _ in 0..25 { _ = ask("producer", "APPEND a k {filler}") }
+
+    since = checkpoint()
+    damage(first)
+    expect since.exit_codes() == [0, 4]
   })
 }
 
