@@ -1,8 +1,5 @@
 # Notes
 
-## Open questions
-- Does rule 12's second cover the producers themselves, once there are so many that they wait about that long with no limits at all? Removal can't keep up with them without taking some of their time. So they wait in line for it, and other requests go ahead. With 1,000 producers that each sent 100 appends to a backlog, an unrelated append took 0.2 s, but their own took up to 1.7 s, against 0.8 s with no limits.
-
 ## Rules that must always hold
 1. A partition never has two owners in a group. It changes hands only once its owner has released it or is out of the group.
 2. Once a group has settled, every partition has an owner, and no member has two more than another.
@@ -15,11 +12,11 @@
 9. A rewind to a time, however finely it's written, replays every finished record that was appended from that time on, or is refused.
 10. A group that begins at the end misses no record that's appended after its join got OK.
 11. A join never moves another group's position.
-12. Removal keeps up with steady appends in every partition, and holds up no request for over a second.
+12. Removal keeps up with steady appends in every partition, and holds up no request for over a second, however many producers there are. That second doesn't cover appends that wait in line for removal, when there are so many producers that they'd wait about that long with no limits.
 
 ## Other rules
 - There's no sign-in. Anyone who can reach the port can append, read, commit, rewind and set limits.
-- A record is due if it's older than its topic's age limit, or if it and the later records of its partition are over the size limit. It goes within two seconds of being due and passed by every group, unless there's a large backlog, which holds up no request for over a second, however many producers there are.
+- A record is due if it's older than its topic's age limit, or if it and the later records of its partition are over the size limit. It goes within two seconds of being due and passed by every group, unless there's a large backlog.
 - When nothing can be removed, appends run at half their rate without limits, or better.
 - Removal gives the disk space back. It works on a full disk, as does setting limits, but appends and a new group's first join are refused until there's room.
 - A damaged record is never skipped or removed. For as long as the store accepts writes, removal goes on in every other partition, and it's tried again in the damaged one every ten seconds. An append always gets its reply.

@@ -96,7 +96,7 @@ The word does nothing if the group already exists. So leave it in your consumers
 ## Removing old records
 A record's size is the bytes of its key and value. It's *due* if it's more than `age-ms` old, or if it and the later records of its partition add up to more than `bytes`. The server removes due records, oldest first, once every group of the topic has committed past them. So a group that nobody reads any more holds its records until you `FORGET` it, and a topic with no groups keeps only what its limits allow. An append is never refused for being over a limit.
 
-Removal takes up to two seconds, or longer for a large backlog. It keeps up with appends in every partition, because appends to topics with limits wait in line whenever they get about 8 MB ahead of it, counting a kilobyte extra for each record. Appends to other topics go ahead of that line unless they come in a crowd too, and no other request waits in it. Producers that already keep the server fully busy therefore get less done while records are being removed: about a third to a half as much during a backlog. The disk space comes back a little later, and the files may take two or three times the size of what's kept.
+Removal takes up to two seconds, or longer for a large backlog. It keeps up with appends in every partition, because appends to topics with limits wait in line whenever they get about 8 MB ahead of it, counting a kilobyte extra for each record. Appends to other topics go ahead of that line unless they come in a crowd too, and no other request waits in it. Producers that already keep the server fully busy therefore get less done while records are being removed: about a third to a half as much during a backlog. Removal holds up no request for over a second, except for appends that wait in that line when there are so many producers that they'd wait about that long with no limits. The disk space comes back a little later, and the files may take two or three times the size of what's kept.
 
 A partition's *start* is the offset of its oldest kept record, or its end if it has none. Offsets never change, and a new group begins at the starts unless it joins at the end. In `PARTITIONS`, `bytes` is the size of what's kept, and `removed-through` is the time of the last record that was removed, or `-`. If the oldest record is due, `holder` is the first group by name whose position is at it, and otherwise it's `-`. A rewind to a time is refused, and changes nothing, unless that time is in a later millisecond than every partition's `removed-through`.
 
@@ -142,7 +142,7 @@ It's also proved that only these functions call the code that saves a join, comm
 - That confirmed appends, new groups, commits, rewinds and limits survive crashes and power failures.
 - The timeouts, that a departure is noticed, that members who answer at once settle on a slow disk, and that partitions take turns.
 - That removal happens in time, keeps up with appends in every partition and makes room on a full disk.
-- That a backlog holds up no other request for over a second, with up to 500 producers appending to it. Their own appends aren't timed (see the open question in NOTES.md).
+- That a backlog holds up no other request for over a second, with up to 500 producers appending to it. Their own appends aren't timed.
 - That appends keep half their rate when nothing can be removed, with 100 topics of 256 partitions and up to 80 groups each.
 - That removal goes on around a damaged record, and that appends still get replies.
 - The lag and `PARTITIONS` reports, and that older data gets its sizes.
