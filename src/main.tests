@@ -46,6 +46,16 @@ test "a bad line closes the connection, and the lines after it aren't run" {
   })
 }
 
+// The listener does this, so that a web page can't post commands to a local port.
+test "a connection is closed with no reply if its first line looks like an HTTP request" {
+  with_server(() => {
+    expect ask("admin", "CREATE u 1") == "OK"
+    expect ask_last("stranger", "APPEND u HTTP/1.1") == ""
+    expect ask("admin", "APPEND u HTTP/1.1") == "OK 0 0"
+    expect ask("producer", "APPEND u HTTP/1.1 v") == "OK 0 1"
+  })
+}
+
 test "a line that's too long is refused" {
   with_server(() => {
     expect ask_last("stranger", "APPEND t k " + "x".repeat(600_000)) == "ERR bad"
@@ -180,6 +190,36 @@ test "a connection joins once, and polls only after that" {
     join("ann")
     expect ask("ann", "JOIN t other ann") == "ERR joined"
     expect ask_last("ann", "POLL 1 10001") == "ERR bad"
+  })
+}
+
+test "two members may have one name, and are told apart by their ids" {
+  with_server(() => {
+    expect ask("admin", "CREATE t 1\nAPPEND t k v") == "OK\nOK 0 0"
+    expect ask("first", "JOIN t g w") == "OK 1 15000"
+      and ask("second", "JOIN t g w") == "OK 2 15000"
+    expect ask("admin", "GROUPS t\nLAG t g") == "OK 1\ng 1 2 settled\nOK 1\n0 0 1 1 w#1"
+    expect ask("second", "POLL 9 0\nCOMMIT 0 1 0") == "OK 0\nERR stale"
+
+    close("first")
+    expect ask_untimed("second", "POLL 9 5000") == "OK 2\nASSIGN 0 2 0\nRECORD 0 0 k v"
+    expect ask("admin", "LAG t g") == "OK 1\n0 0 1 1 w#2"
+  })
+}
+
+test "a poll that fills its megabyte gives the next partition its turn" {
+  value = "x".repeat(400_000)
+  with_server(() => {
+    expect ask("producer", "CREATE t 2") == "OK"
+    for i in 0..4 { expect ask("producer", "APPEND t bob {value}") == "OK 0 {i}" }
+    expect ask("producer", "APPEND t ann {value}") == "OK 1 0"
+    join("w")
+    expect notices("w") == "OK 2\nASSIGN 0 1 0\nASSIGN 1 1 0"
+
+    replies = List.filled_by(3, _ => ask_untimed("w", "POLL 9 0").replace(value, "…"))
+    expect replies[0] == "OK 3\nRECORD 0 0 bob …\nRECORD 0 1 bob …\nRECORD 0 2 bob …"
+    expect replies[1] == "OK 2\nRECORD 1 0 ann …\nRECORD 0 3 bob …"
+    expect replies[2] == "OK 0"
   })
 }
 
@@ -830,6 +870,20 @@ test "a rewind that would miss a removed record is refused, and changes nothing"
     expect ask("admin", "REWIND d g start") == "OK 2\n0 0 1 1 m#1\n1 1 2 1 m#1"
     expect ask_untimed("m", "POLL 9 0")
       == "OK 4\nASSIGN 0 3 0\nASSIGN 1 3 1\nRECORD 0 0 bob 1\nRECORD 1 1 ann 3"
+  })
+}
+
+test "a rewound group holds its records again, until a release passes them" {
+  with_server(() => {
+    expect ask("w", "CREATE t 1\nJOIN t g w") == "OK\nOK 1 15000"
+    times = append_timed("t", ["k 1234"; 2])
+    expect ask("w", "POLL 9 0\nCOMMIT 0 1 2").ends_with("\nOK")
+    expect ask("admin", "REWIND t g start") == "OK 1\n0 0 2 2 w#1"
+    expect ask("admin", "RETAIN t - 0") == "OK" and partitions("t") == "0 0 2 10 - g"
+
+    expect ask_untimed("w", "POLL 9 0")
+      == "OK 3\nASSIGN 0 2 0\nRECORD 0 0 k 1234\nRECORD 0 1 k 1234"
+    expect ask("w", "RELEASE 0 2 1") == "OK" and partitions("t") == "0 1 2 5 {times[0]} g"
   })
 }
 

@@ -6,6 +6,7 @@ import net
 import server/listener
 
 const data_folder = "script-data"
+const long_timeout = "5m"
 
 pub unique type Client { socket: net.Conn, connection: listener.Connection }
 
@@ -73,16 +74,25 @@ pub fn verify(holds: Bool, what: Str) {
   if not holds { panic("expected that {what}") }
 }
 
-pub fn start_server(port: net.Port) -> exec.Child {
+pub fn server_command(
+  port: net.Port,
+  data: Str = data_folder,
+  session_timeout: Str = long_timeout,
+) -> exec.Command {
   program = Env.get("PROGRAM") else panic("PROGRAM isn't set")
-  command = exec.any_program(program, [
+  exec.any_program(program, [
     "--listen",
     "127.0.0.1:{port}",
     "--data",
-    data_folder,
+    data,
     "--session-timeout",
-    "5m",
+    session_timeout,
   ])
+}
+
+// Returns once the server is listening.
+pub fn start_server(port: net.Port, session_timeout: Str = long_timeout) -> exec.Child {
+  command = server_command(port, session_timeout: session_timeout)
   :started(server) = exec.start(command, exec.Start { output: :pipe, error: :inherit })
     else panic("the server didn't start")
   if Exec.stream(server, :output)?.next() is none { panic("the server didn't start") }
@@ -90,8 +100,12 @@ pub fn start_server(port: net.Port) -> exec.Child {
 }
 
 // Runs the check against a new server, and then deletes its data.
-pub fn with_server<E>(port: net.Port, check: fn(edit Client) fails E) {
-  server = start_server(port)
+pub fn with_server<E>(
+  port: net.Port,
+  session_timeout: Str = long_timeout,
+  check: fn(edit Client) fails E,
+) {
+  server = start_server(port, session_timeout)
   var operator = Client(port)
   check(edit operator)
   verify(exec.stop(server, :term, 30s) is :exited(0), "the server stops cleanly")
