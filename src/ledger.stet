@@ -4,7 +4,7 @@
 // while the sweeper has too much of that still to take on.
 import tasks
 import ./names { Name, Partition }
-import ./retention { Effort, Share }
+import ./retention { Chore, Effort }
 
 // Debts are taken together, since it costs a look at the groups and a sync to pay any.
 const min_payment: Effort = 4 << 20
@@ -50,12 +50,12 @@ pub fn Books.get_in_line(edit self, effort: Effort, leaves_debts: Bool) -> Effor
 
 pub fn Books.is_turn_of(self, place: Effort) -> Bool { place - @taken < max_outstanding }
 
-pub fn Books.charge(edit self, effort: Effort, shares: [Share]) {
+pub fn Books.charge(edit self, effort: Effort, chores: [Chore]) {
   @ended += effort
-  for share in shares {
+  for chore in chores {
     @debts
-      .get_or_insert_by(share.topic, () => Map())
-      .get_or_insert(share.partition, 0) += share.effort
+      .get_or_insert_by(chore.topic, () => Map())
+      .get_or_insert(chore.partition, 0) += chore.effort
   }
 
   if @is_payment_due() { payment_due.wake_all() }
@@ -71,18 +71,18 @@ pub fn Books.take_debts(edit self) -> Debts {
 }
 
 // However its appends end, it's dropped and charged, or those behind it would wait forever.
-unique type Ticket { place: Effort, effort: Effort, shares: List<Share> }
-  cleanup Ledger.charge(effort, shares)
+unique type Ticket { place: Effort, effort: Effort, chores: List<Chore> }
+  cleanup Ledger.charge(effort, chores)
 
-// Calls `append` in its turn, and then leaves the shares as debts. `effort` is that of all that it
+// Calls `append` in its turn, and then leaves the chores as debts. `effort` is that of all that it
 // appends, to topics with limits or without.
 pub fn in_turn<R: Owned, E>(
   effort: Effort,
-  take shares: List<Share>,
+  take chores: List<Chore>,
   append: fn() -> R fails E,
 ) -> R fails E {
-  place = Ledger.get_in_line(effort, leaves_debts: not shares.is_empty()) else return append()
-  ticket = Ticket { place, effort, shares }
+  place = Ledger.get_in_line(effort, leaves_debts: not chores.is_empty()) else return append()
+  ticket = Ticket { place, effort, chores }
 
   // This only gives up if the task is canceled, and then the store saves nothing.
   _ = room_made.wait_until(forever, () => Ledger.is_turn_of(ticket.place))

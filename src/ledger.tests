@@ -1,19 +1,19 @@
 const megabyte: Effort = 1 << 20
 
-fn share_of(topic: Name, partition: Partition, effort: Effort) -> Share {
-  Share { topic, partition, effort }
+fn chore_of(topic: Name, partition: Partition, effort: Effort) -> Chore {
+  Chore { topic, partition, effort }
 }
 
 test "debts add up by partition, and are taken once there are enough" {
   var books = Books()
   books.charge(3 * megabyte, [
-    share_of("a", 1, megabyte),
-    share_of("b", 1, megabyte),
-    share_of("a", 1, megabyte),
+    chore_of("a", 1, megabyte),
+    chore_of("b", 1, megabyte),
+    chore_of("a", 1, megabyte),
   ])
   expect not books.is_payment_due()
 
-  books.charge(megabyte, [share_of("a", 0, megabyte)])
+  books.charge(megabyte, [chore_of("a", 0, megabyte)])
   expect books.is_payment_due()
   debts = books.take_debts()
   expect debts["a"] == Map.of_pairs([(0, megabyte), (1, 2 * megabyte)])
@@ -40,7 +40,7 @@ test "appends of any sizes all get a turn, in order, and only so many between tw
     }
 
     expect books.is_turn_of(place) and since_payment < 8 * megabyte
-    books.charge(efforts[i], [share_of("t", 0, efforts[i])])
+    books.charge(efforts[i], [chore_of("t", 0, efforts[i])])
     since_payment += efforts[i]
   }
 }

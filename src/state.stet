@@ -6,7 +6,7 @@ import ./balance { MemberId }
 import ./groups { GroupId, Groups, Origin }
 import ./names { Name, Offset, Partition }
 import ./rejection { Rejection }
-import ./retention { Effort, Share }
+import ./retention { Chore, Effort }
 import ./roster { Lease }
 import ./topics { Place, Topics }
 
@@ -152,19 +152,19 @@ pub fn State.removable(self, topic: Name, partitions: [Partition], now: Moment) 
   @groups.not_held(topic, due).map(oldest => oldest.partition)
 }
 
-// Removes records that are due and that every group is past. Each partition gets its share in turn,
+// Removes records that are due and that every group is past. It does the chores in turn,
 // until the effort is spent. Returns how many it reached, or none if it had effort to spare.
-pub fn State.remove_due(edit self, shares: [Share], now: Moment, effort: Effort) -> Size? {
+pub fn State.remove_due(edit self, chores: [Chore], now: Moment, effort: Effort) -> Size? {
   claim @follows_removal(old self, now)
 
   var left = effort, passed = Map<Name, List<Offset>>()
-  for i, share in shares {
+  for i, chore in chores {
     invariant @follows_removal(old self, now)
     invariant every topic, offsets in passed {
       every group: Name { @groups.is_past((topic, group), offsets) }
     }
 
-    Share { topic, partition, .. } = share
+    Chore { topic, partition, .. } = chore
     if not @topics.is_oldest_due(topic, partition, now) { continue }
     if not passed.has(topic) {
       passed[topic] = @groups.passed_by_all(topic, @topics.ends(topic))
@@ -173,7 +173,7 @@ pub fn State.remove_due(edit self, shares: [Share], now: Moment, effort: Effort)
     stop = Place { partition, offset: passed[topic][partition] }
     if stop.offset == @topics.start(topic, partition) { continue }
 
-    allowed = min(share.effort, left)
+    allowed = min(chore.effort, left)
     var unspent = allowed
     @topics.remove_due(topic, stop, now, edit unspent)
     left -= allowed - unspent

@@ -177,7 +177,7 @@ fn state_with(times: [Int], limits: Limits) -> State {
 
 // Returns the partition's start afterward.
 fn State.sweep(edit self, ms: Int, effort: Effort = 1 << 30) -> Offset {
-  _ = @remove_due([Share { topic: "t", partition: 0, effort: 1 << 30 }], at(ms), effort)
+  _ = @remove_due([Chore { topic: "t", partition: 0, effort: 1 << 30 }], at(ms), effort)
   @topics.start("t", 0)
 }
 
@@ -226,7 +226,7 @@ test "a partition is removable only if its oldest record is due, and no group is
   expect state.removable("t", [0, 1], at(16)) == [0]
 }
 
-test "each partition gets its own share of a removal, however far the one before it went over" {
+test "each partition gets its own effort in a removal, however far the one before it went over" {
   var state = State {}
   state.topics.create("t", 2)
   state.topics.set_limits("t", Limits { bytes: 0 })
@@ -236,9 +236,9 @@ test "each partition gets its own share of a removal, however far the one before
   }
 
   effort = retention.effort_for(2) * 2
-  shares = List.filled_by(2, partition => Share { topic: "t", partition, effort })
-  expect state.remove_due(shares, at(0), 1 << 30) is none and state.topics.starts("t") == [1, 2]
-  expect state.remove_due(shares, at(0), 100_000) == 1 and state.topics.starts("t") == [2, 2]
+  chores = List.filled_by(2, partition => Chore { topic: "t", partition, effort })
+  expect state.remove_due(chores, at(0), 1 << 30) is none and state.topics.starts("t") == [1, 2]
+  expect state.remove_due(chores, at(0), 100_000) == 1 and state.topics.starts("t") == [2, 2]
 }
 
 test "a removal stops when its effort is spent, but always gets somewhere" {

@@ -5,14 +5,14 @@ import server/rules
 import server/store
 import ./ledger { Debts }
 import ./names { Name, Partition }
-import ./retention { Effort, Share }
+import ./retention { Chore, Effort }
 import ./state { database }
 
 const check_interval = 500ms
 const retry_delay = 1s
 const damage_retry_delay = 10s
 
-// That's at most 4,096 records.
+// Other writers wait for a change, so it's kept short. This is at most 4,096 records.
 const effort_per_change: Effort = 4 << 20
 
 // A change has to look at each topic's partitions and groups, however little it removes.
@@ -50,22 +50,22 @@ fn Sweeper.catch_up(edit self) {
 // Each topic gets one turn, so that its backlog doesn't keep the others waiting. Returns whether
 // any of them may need another.
 fn Sweeper.take_turns(edit self, topics: [Name]) -> Bool {
-  shares = @without_damaged(find_backlogs(topics))
+  chores = @without_damaged(find_backlogs(topics))
   var done: Size = 0
-  while done < shares.size and @sweep(shares[done..], effort_per_change) is some(reached) {
+  while done < chores.size and @sweep(chores[done..], effort_per_change) is some(reached) {
     done += reached
-    while done < shares.size and shares[done].topic == shares[done - 1].topic { done += 1 }
+    while done < chores.size and chores[done].topic == chores[done - 1].topic { done += 1 }
   }
 
   done > 0
 }
 
-// Returns a whole change's share for each partition that has records to remove.
-fn find_backlogs(topics: [Name]) -> List<Share> {
+// Returns a chore of a whole change's effort for each partition that has records to remove.
+fn find_backlogs(topics: [Name]) -> List<Chore> {
   now = Clock.now()
   store.read_state(database.state(), state => topics.flat_map(topic => {
     state.removable(topic, state.topics.partitions(topic), now)
-      .map(partition => Share { topic, partition, effort: effort_per_change })
+      .map(partition => Chore { topic, partition, effort: effort_per_change })
   }))
 }
 
@@ -83,54 +83,54 @@ fn keep_up_with_appends() {
 }
 
 fn Sweeper.pay(edit self, debts: Debts, topics: [Name]) {
-  shares = @without_damaged(find_payable(debts, topics))
-  if shares.is_empty() { return }
+  chores = @without_damaged(find_payable(debts, topics))
+  if chores.is_empty() { return }
 
   // Removal also reads the record that it stops at, so it may take twice what was appended. It
-  // would take far more if each small share met a large record, so it ends there, largest shares
+  // would take far more if each small chore met a large record, so it ends there, largest chores
   // first.
-  _ = @sweep(shares.sorted_by(share => -share.effort), 2 * shares.sum(share => share.effort))
+  _ = @sweep(chores.sorted_by(chore => -chore.effort), 2 * chores.sum(chore => chore.effort))
 }
 
 // Returns the debts of those of the topics' partitions that have records to remove.
-fn find_payable(debts: Debts, topics: [Name]) -> List<Share> {
+fn find_payable(debts: Debts, topics: [Name]) -> List<Chore> {
   now = Clock.now()
   store.read_state(database.state(), state => topics.flat_map(topic => {
     efforts = debts[topic]
     state.removable(topic, efforts.keys(), now)
-      .map(partition => Share { topic, partition, effort: efforts[partition] })
+      .map(partition => Chore { topic, partition, effort: efforts[partition] })
   }))
 }
 
-fn Sweeper.without_damaged(edit self, shares: [Share]) -> List<Share> {
+fn Sweeper.without_damaged(edit self, chores: [Chore]) -> List<Chore> {
   now = Clock.monotonic()
   @retry_times.retain((_, time) => time > now)
-  shares.filter(share => not @retry_times.has((share.topic, share.partition)))
+  chores.filter(chore => not @retry_times.has((chore.topic, chore.partition)))
 }
 
 // Usually makes one change, and returns what `State.remove_due` does. But the store stops a change
-// that can't read a record, without saying which. Each half of the shares is then tried by itself,
+// that can't read a record, without saying which. Each half of the chores is then tried by itself,
 // until the partition is found and can be left alone for a while.
-fn Sweeper.sweep(edit self, shares: [Share], effort: Effort) -> Size? {
-  decreases shares.size
+fn Sweeper.sweep(edit self, chores: [Chore], effort: Effort) -> Size? {
+  decreases chores.size
 
-  tasks.isolated(count_frozen: false, () => remove(shares, effort)) catch tasks.StopReport(stop) {
+  tasks.isolated(count_frozen: false, () => remove(chores, effort)) catch tasks.StopReport(stop) {
     if stop.reason is not :panic or tasks.is_canceled() { fail stop }
-    if shares.size > 1 {
-      half = shares.size / 2
-      return @sweep(shares[..half], effort) else @sweep(shares[half..], effort).map(it => half + it)
+    if chores.size > 1 {
+      half = chores.size / 2
+      return @sweep(chores[..half], effort) else @sweep(chores[half..], effort).map(it => half + it)
     }
 
-    Share { topic, partition, .. } = shares[0]
+    Chore { topic, partition, .. } = chores[0]
     Log.line("can't remove records yet from partition {partition} of {topic}: {stop}")
     @retry_times[(topic, partition)] = Clock.monotonic() + damage_retry_delay
     none
   }
 }
 
-fn remove(shares: [Share], effort: Effort) -> Size? {
+fn remove(chores: [Chore], effort: Effort) -> Size? {
   database.change(rules.no_caller(), (state, tx) => {
     tx.allow_when_full()
-    state.remove_due(shares, tx.now, effort)
+    state.remove_due(chores, tx.now, effort)
   })
 }

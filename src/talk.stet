@@ -16,7 +16,7 @@ import ./member { Member }
 import ./names { Name }
 import ./protocol { Append, Request }
 import ./rejection { Rejection }
-import ./retention { Effort, Share }
+import ./retention { Chore, Effort }
 import ./state { database }
 import ./topics { Budget, Topics }
 
@@ -183,8 +183,8 @@ fn fail_if_stopped<R: Copy + Owned>(
 
 // Saves all of the records or none, and returns a line of reply for each.
 fn append_all(appends: [Append]) -> Text {
-  shares = shares_of(database.state().topics, appends)
-  ledger.in_turn(appends.sum(effort_of), shares, () => fail_if_stopped(() => save_appends(appends)))
+  chores = chores_of(database.state().topics, appends)
+  ledger.in_turn(appends.sum(effort_of), chores, () => fail_if_stopped(() => save_appends(appends)))
 }
 
 fn save_appends(appends: [Append]) -> Text {
@@ -202,19 +202,19 @@ fn save_appends(appends: [Append]) -> Text {
 fn effort_of(append: Append) -> Effort { retention.effort_for(append.key.size + append.value.size) }
 
 // Returns how much each of the appends adds to its partition, if its topic has limits.
-fn shares_of(log: Topics, appends: [Append]) -> List<Share> {
-  var shares = List<Share>()
+fn chores_of(log: Topics, appends: [Append]) -> List<Chore> {
+  var chores = List<Chore>()
   for append in appends {
     topic = append.topic
     if not log.has_limits(topic) { continue }
-    shares.push(Share {
+    chores.push(Chore {
       topic,
       partition: log.partition_for(topic, append.key),
       effort: effort_of(append),
     })
   }
 
-  shares
+  chores
 }
 
 // Returns the group's lag afterward.
