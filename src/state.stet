@@ -152,9 +152,12 @@ pub fn State.removable(self, topic: Name, partitions: [Partition], now: Moment) 
   @groups.not_held(topic, due).map(oldest => oldest.partition)
 }
 
-// Removes records that are due and that every group is past. It does the chores in turn,
-// until the effort is spent. Returns how many it reached, or none if it had effort to spare.
-pub fn State.remove_due(edit self, chores: [Chore], now: Moment, effort: Effort) -> Size? {
+// How far a removal got through its chores. It reaches all of them unless its effort is spent.
+pub data Progress { reached: Size, is_effort_spent: Bool }
+
+// Removes records that are due and that every group is past. It does the chores in turn, until the
+// effort is spent.
+pub fn State.remove_due(edit self, chores: [Chore], now: Moment, effort: Effort) -> Progress {
   claim @follows_removal(old self, now)
 
   var left = effort, passed = Map<Name, List<Offset>>()
@@ -177,10 +180,10 @@ pub fn State.remove_due(edit self, chores: [Chore], now: Moment, effort: Effort)
     var unspent = allowed
     @topics.remove_due(topic, stop, now, edit unspent)
     left -= allowed - unspent
-    if left <= 0 { return i + 1 }
+    if left <= 0 { return Progress { reached: i + 1, is_effort_spent: true } }
   }
 
-  none
+  Progress { reached: chores.size, is_effort_spent: false }
 }
 
 // What any number of removals may do.

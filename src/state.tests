@@ -237,8 +237,10 @@ test "each partition gets its own effort in a removal, however far the one befor
 
   effort = retention.effort_for(2) * 2
   chores = List.filled_by(2, partition => Chore { topic: "t", partition, effort })
-  expect state.remove_due(chores, at(0), 1 << 30) is none and state.topics.starts("t") == [1, 2]
-  expect state.remove_due(chores, at(0), 100_000) == 1 and state.topics.starts("t") == [2, 2]
+  expect state.remove_due(chores, at(0), 1 << 30) == Progress { reached: 2, is_effort_spent: false }
+  expect state.topics.starts("t") == [1, 2]
+  expect state.remove_due(chores, at(0), 100_000) == Progress { reached: 1, is_effort_spent: true }
+  expect state.topics.starts("t") == [2, 2]
 }
 
 test "a removal stops when its effort is spent, but always gets somewhere" {

@@ -5,8 +5,10 @@ import server/rules
 import server/store
 import ./ledger { Debts }
 import ./names { Name, Partition }
+import ./rejection { Rejection }
 import ./retention { Chore, Effort }
-import ./state { database }
+import ./state { Progress, database }
+import ./topics { Topics }
 
 const check_interval = 500ms
 const retry_delay = 1s
@@ -21,18 +23,20 @@ const topics_per_change = 256
 // When to try again in each partition where a record couldn't be read.
 type Sweeper { retry_times: Map<(Name, Partition), MonotonicTime> = Map() }
 
-pub fn run() {
-  _ = tasks.all(() => clear_backlogs(), () => keep_up_with_appends())
-}
+// Both tasks find chores and sweep them, and differ in where they look and how much they do. They
+// run side by side because appends wait in line for payments, and mustn't wait for a whole backlog.
+//
+// Each has its own Sweeper, since two tasks can't edit one value. Sharing it through a port would
+// only save the second task from finding a damaged partition for itself.
+pub fn run() { _ = tasks.all(() => clear_backlogs(), () => pay_debts()) }
 
+// ## Backlogs
+
+// Looks at every partition that has limits, and so finds whatever is due in the end.
 fn clear_backlogs() {
   var sweeper = Sweeper {}
   while tasks.sleep(check_interval) is :woke {
-    sweeper.catch_up() catch e {
-      if tasks.is_canceled() { return }
-      Log.line("can't remove records yet: {e}")
-      if tasks.sleep(retry_delay) is not :woke { return }
-    }
+    if not attempt(() => sweeper.catch_up()) { _ = tasks.sleep(retry_delay) }
   }
 }
 
@@ -50,40 +54,38 @@ fn Sweeper.catch_up(edit self) {
 // Each topic gets one turn, so that its backlog doesn't keep the others waiting. Returns whether
 // any of them may need another.
 fn Sweeper.take_turns(edit self, topics: [Name]) -> Bool {
-  chores = @without_damaged(find_backlogs(topics))
-  var done: Size = 0
-  while done < chores.size and @sweep(chores[done..], effort_per_change) is some(reached) {
-    done += reached
+  chores = @find_removable(topics, (log, topic) => log.partitions(topic))
+    .map(((topic, partition)) => Chore { topic, partition, effort: effort_per_change })
+
+  var done: Size = 0, is_behind = false
+  while done < chores.size {
+    progress = @sweep(chores[done..], effort_per_change)
+    if progress.is_effort_spent { is_behind = true }
+    done += progress.reached
+
+    // The topic in which that change ended has had its turn.
     while done < chores.size and chores[done].topic == chores[done - 1].topic { done += 1 }
   }
 
-  done > 0
+  is_behind
 }
 
-// Returns a chore of a whole change's effort for each partition that has records to remove.
-fn find_backlogs(topics: [Name]) -> List<Chore> {
-  now = Clock.now()
-  store.read_state(database.state(), state => topics.flat_map(topic => {
-    state.removable(topic, state.topics.partitions(topic), now)
-      .map(partition => Chore { topic, partition, effort: effort_per_change })
-  }))
-}
+// ## Debts
 
-// Debts that can't be paid are dropped, and `clear_backlogs` finds any records that this leaves.
-fn keep_up_with_appends() {
+// Looks only at the partitions that were appended to, and removes as much as they got. Debts that
+// can't be paid are dropped, and `clear_backlogs` finds any records that this leaves.
+fn pay_debts() {
   var sweeper = Sweeper {}
   while ledger.next_debts() is some(debts) {
     for topics in debts.keys().chunks(topics_per_change) {
-      sweeper.pay(debts, topics) catch e {
-        if tasks.is_canceled() { return }
-        Log.line("can't remove records yet: {e}")
-      }
+      _ = attempt(() => sweeper.pay(debts, topics))
     }
   }
 }
 
 fn Sweeper.pay(edit self, debts: Debts, topics: [Name]) {
-  chores = @without_damaged(find_payable(debts, topics))
+  chores = @find_removable(topics, (_, topic) => debts[topic].keys())
+    .map(((topic, partition)) => Chore { topic, partition, effort: debts[topic][partition] })
   if chores.is_empty() { return }
 
   // Removal also reads the record that it stops at, so it may take twice what was appended. It
@@ -92,43 +94,65 @@ fn Sweeper.pay(edit self, debts: Debts, topics: [Name]) {
   _ = @sweep(chores.sorted_by(chore => -chore.effort), 2 * chores.sum(chore => chore.effort))
 }
 
-// Returns the debts of those of the topics' partitions that have records to remove.
-fn find_payable(debts: Debts, topics: [Name]) -> List<Chore> {
+// ## What both use
+
+// Returns whether the work succeeded. A failure is logged, unless the server is shutting down.
+fn attempt<E: Shown>(work: fn() fails E) -> Bool {
+  work() catch e {
+    if not tasks.is_canceled() { Log.line("can't remove records yet: {e}") }
+    return false
+  }
+
+  true
+}
+
+// Returns those of each topic's `candidates` that have records to remove, apart from any that are
+// being left alone for damage. It only reads, so finding nothing holds up no writer.
+fn Sweeper.find_removable(
+  edit self,
+  topics: [Name],
+  candidates: pure fn(Topics, Name) -> List<Partition> fails Rejection,
+) -> List<(Name, Partition)> {
   now = Clock.now()
-  store.read_state(database.state(), state => topics.flat_map(topic => {
-    efforts = debts[topic]
-    state.removable(topic, efforts.keys(), now)
-      .map(partition => Chore { topic, partition, effort: efforts[partition] })
+  var found = store.read_state(database.state(), state => topics.flat_map(topic => {
+    state.removable(topic, candidates(state.topics, topic), now)
+      .map(partition => (topic, partition))
   }))
+
+  checked_at = Clock.monotonic()
+  @retry_times.retain((_, time) => time > checked_at)
+  found.retain(it => not @retry_times.has(it))
+  found
 }
 
-fn Sweeper.without_damaged(edit self, chores: [Chore]) -> List<Chore> {
-  now = Clock.monotonic()
-  @retry_times.retain((_, time) => time > now)
-  chores.filter(chore => not @retry_times.has((chore.topic, chore.partition)))
-}
-
-// Usually makes one change, and returns what `State.remove_due` does. But the store stops a change
-// that can't read a record, without saying which. Each half of the chores is then tried by itself,
-// until the partition is found and can be left alone for a while.
-fn Sweeper.sweep(edit self, chores: [Chore], effort: Effort) -> Size? {
+// Usually does the chores in one change. But the store stops a change that can't read a record,
+// without saying which. Each half of the chores is then tried by itself, until the partition is
+// found and can be left alone for a while.
+fn Sweeper.sweep(edit self, chores: [Chore], effort: Effort) -> Progress {
   decreases chores.size
 
   tasks.isolated(count_frozen: false, () => remove(chores, effort)) catch tasks.StopReport(stop) {
     if stop.reason is not :panic or tasks.is_canceled() { fail stop }
-    if chores.size > 1 {
-      half = chores.size / 2
-      return @sweep(chores[..half], effort) else @sweep(chores[half..], effort).map(it => half + it)
+    if chores.size == 1 {
+      @leave_alone(chores[0], stop)
+      return Progress { reached: 1, is_effort_spent: false }
     }
 
-    Chore { topic, partition, .. } = chores[0]
-    Log.line("can't remove records yet from partition {partition} of {topic}: {stop}")
-    @retry_times[(topic, partition)] = Clock.monotonic() + damage_retry_delay
-    none
+    half = chores.size / 2
+    first = @sweep(chores[..half], effort)
+    if first.is_effort_spent { return first }
+    second = @sweep(chores[half..], effort)
+    Progress { ..second, reached: half + second.reached }
   }
 }
 
-fn remove(chores: [Chore], effort: Effort) -> Size? {
+fn Sweeper.leave_alone(edit self, chore: Chore, stop: tasks.StopReport) {
+  Chore { topic, partition, .. } = chore
+  Log.line("can't remove records yet from partition {partition} of {topic}: {stop}")
+  @retry_times[(topic, partition)] = Clock.monotonic() + damage_retry_delay
+}
+
+fn remove(chores: [Chore], effort: Effort) -> Progress {
   database.change(rules.no_caller(), (state, tx) => {
     tx.allow_when_full()
     state.remove_due(chores, tx.now, effort)
