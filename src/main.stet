@@ -9,6 +9,7 @@ import server/listener
 import server/rules
 import server/saved_state
 import server/saved_state_disk
+import ./changes
 import ./consumer { Consumer }
 import ./coordinator { Door, Doorman, Timeouts }
 import ./groups { Groups }
@@ -42,7 +43,7 @@ type SessionTimeout = Duration where 100ms <= it <= 1h
 
 // This finds work only at the first start on an older release's data, whose disk may well be full.
 fn measure_old_partitions() {
-  tasks.isolated(count_frozen: false, () => {
+  changes.isolated(() => {
     database.change(rules.no_caller(), (state, tx) => {
       tx.allow_when_full()
       state.topics.measure()

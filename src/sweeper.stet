@@ -3,6 +3,7 @@
 import tasks
 import server/rules
 import server/store
+import ./changes
 import ./ledger { Debts }
 import ./names { Name, Partition }
 import ./rejection { Rejection }
@@ -131,7 +132,7 @@ fn Sweeper.find_removable(
 fn Sweeper.sweep(edit self, chores: [Chore], effort: Effort) -> Progress {
   decreases chores.size
 
-  tasks.isolated(count_frozen: false, () => remove(chores, effort)) catch tasks.StopReport(stop) {
+  changes.isolated(() => remove(chores, effort)) catch tasks.StopReport(stop) {
     if stop.reason is not :panic or tasks.is_canceled() { fail stop }
     if chores.size == 1 {
       @leave_alone(chores[0], stop)

@@ -2,11 +2,11 @@
 // what's on disk.
 import error
 import net
-import tasks
 import server/listener
 import server/rules
 import server/store
-import ./consumer { Commit }
+import ./batch
+import ./changes
 import ./coordinator { Timeouts }
 import ./groups { GroupId, Origin }
 import ./history
@@ -19,8 +19,6 @@ import ./rejection { Rejection }
 import ./retention { Chore, Effort }
 import ./state { database }
 import ./topics { Budget, Topics }
-
-const max_requests_per_change = 1_000
 
 pub const options: listener.Options = listener.Options {
   idle_timeout: 5m,
@@ -81,7 +79,7 @@ fn Session.respond(edit self, edit connection: listener.Connection, request: Req
     }
     :topics =>
       protocol.listing(database.state().topics.list().map(((topic, count)) => "{topic} {count}"))
-    :append(first) => append_all(gather_appends(edit connection, first))
+    :append(first) => append_all(batch.appends(edit connection, first))
     :read(topic, start, limit) => {
       connection.reserve_memory(protocol.reply_memory)
       store.read_state(database.state(), state => {
@@ -94,7 +92,7 @@ fn Session.respond(edit self, edit connection: listener.Connection, request: Req
       protocol.listing(protocol.event_lines(@joined().poll(edit connection, limit, wait)))
     :commit(first) => {
       edit joined = @joined()
-      protocol.commit_replies(joined.commit_each(gather_commits(edit connection, first)))
+      protocol.commit_replies(joined.commit_each(batch.commits(edit connection, first)))
     }
     :groups(topic) => protocol.listing(lag.of_topic(database.state(), topic))
     :lag(group) => protocol.listing(lag.of_group(database.state(), group))
@@ -138,53 +136,14 @@ fn Session.joined(edit self) -> edit Member fails Rejection {
   joined
 }
 
-// Returns `first`, and the requests that have already arrived behind it, so that they can share one
-// sync of the disk. It stops at the first line that `select` doesn't want.
-fn gather<T: Owned>(
-  edit connection: listener.Connection,
-  take first: T,
-  select: fn(Request) -> T?,
-) -> List<T> {
-  var batch: List<T> = [first]
-  while batch.size < max_requests_per_change and connection.buffered().find('\n') is some(end) {
-    line = connection.buffered()[..end]
-    request = protocol.parse(line.strip_suffix("\r") else line) else break
-    next = select(request) else break
-    batch.push(next)
-    connection.skip(end + 1)
-  }
-
-  batch
-}
-
-// An append that would be refused is left out, to get its own reply.
-fn gather_appends(edit connection: listener.Connection, take first: Append) -> List<Append> {
-  state = database.state()
-  gather(edit connection, first, request => {
-    if request is :append(next) and state.topics.has(next.topic) { next } else { none }
-  })
-}
-
-// With a sync for each, an owner of many partitions could miss its deadline to release them.
-fn gather_commits(edit connection: listener.Connection, first: Commit) -> List<Commit> {
-  gather(edit connection, first, request => if request is :commit(next) { next } else { none })
-}
-
-// The store stops a change that meets a damaged record, as even an append may when it checks that
-// its offset is unused. That would end the connection with no reply, so this makes it a failure.
-fn fail_if_stopped<R: Copy + Owned>(
-  change: concurrent fn() -> R fails Rejection | error.Error,
-) -> R {
-  tasks.isolated(count_frozen: false, change) catch tasks.StopReport(stop) {
-    failure = error.unavailable("a change was stopped")
-    fail if stop.had_side_effect { failure.as_partly_done() } else { failure }
-  }
-}
-
 // Saves all of the records or none, and returns a line of reply for each.
 fn append_all(appends: [Append]) -> Text {
   chores = chores_of(database.state().topics, appends)
-  ledger.in_turn(appends.sum(effort_of), chores, () => fail_if_stopped(() => save_appends(appends)))
+  ledger.in_turn(
+    appends.sum(effort_of),
+    chores,
+    () => changes.fail_if_stopped(() => save_appends(appends)),
+  )
 }
 
 fn save_appends(appends: [Append]) -> Text {
@@ -222,7 +181,7 @@ fn rewind(group: GroupId, to: Moment) -> List<Text> {
   // A first search holds up no writers, and leaves little for the one in the change to do.
   stamp = topics.stamp_for(to)
   guesses = store.read_state(database.state(), state => state.topics.offsets_at(group.0, stamp))
-  fail_if_stopped(() => database.change(rules.no_caller(), (state, tx) => {
+  changes.fail_if_stopped(() => database.change(rules.no_caller(), (state, tx) => {
     tx.allow_when_full()
     state.rewind(group, to, guesses)
     lag.of_group(state, group)
