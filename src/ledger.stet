@@ -4,7 +4,9 @@
 // while the sweeper has too much of that still to take on.
 import tasks
 import ./names { Name, Partition }
+import ./protocol { Append }
 import ./retention { Chore, Effort }
+import ./topics { Topics }
 
 // Debts are taken together, since it costs a look at the groups and a sync to pay any.
 const min_payment: Effort = 4 << 20
@@ -70,19 +72,32 @@ pub fn Books.take_debts(edit self) -> Debts {
   replace(edit @debts, Map())
 }
 
-// However its appends end, it's dropped and charged, or those behind it would wait forever.
-unique type Ticket { place: Effort, effort: Effort, chores: List<Chore> }
-  cleanup Ledger.charge(effort, chores)
+// What some appends cost. `effort` is that of all of them, and there's a chore for each one whose
+// topic has limits.
+pub type Bill { effort: Effort = 0, chores: List<Chore> = [] }
 
-// Calls `append` in its turn, and then leaves the chores as debts. `effort` is that of all that it
-// appends, to topics with limits or without.
-pub fn in_turn<R: Owned, E>(
-  effort: Effort,
-  take chores: List<Chore>,
-  append: fn() -> R fails E,
-) -> R fails E {
-  place = Ledger.get_in_line(effort, leaves_debts: not chores.is_empty()) else return append()
-  ticket = Ticket { place, effort, chores }
+pub fn bill_for(log: Topics, appends: [Append]) -> Bill {
+  var bill = Bill {}
+  for append in appends {
+    topic = append.topic
+    effort = retention.effort_for(append.key.size + append.value.size)
+    bill.effort += effort
+    if log.has_limits(topic) {
+      bill.chores.push(Chore { topic, partition: log.partition_for(topic, append.key), effort })
+    }
+  }
+
+  bill
+}
+
+// However its appends end, it's dropped and charged, or those behind it would wait forever.
+unique type Ticket { place: Effort, bill: Bill } cleanup Ledger.charge(bill.effort, bill.chores)
+
+// Calls `append` in its turn, and then leaves the bill's chores as debts.
+pub fn in_turn<R: Owned, E>(take bill: Bill, append: fn() -> R fails E) -> R fails E {
+  place =
+    Ledger.get_in_line(bill.effort, leaves_debts: not bill.chores.is_empty()) else return append()
+  ticket = Ticket { place, bill }
 
   // This only gives up if the task is canceled, and then the store saves nothing.
   _ = room_made.wait_until(forever, () => Ledger.is_turn_of(ticket.place))

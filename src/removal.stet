@@ -7,17 +7,18 @@ pub fn Topics.removed_through(self, topic: Name, partition: Partition) -> Moment
   (try @tails.get((topic, partition))).removed_through
 }
 
-// Whether any of the topic's partitions has lost a record from that time on.
+// Whether any of the topic's partitions has lost a record from that time's millisecond on.
 pub fn Topics.has_lost_since(self, topic: Name, time: Moment) -> Bool {
   claim succeeds == (@size_of(topic) is not none)
   claim if succeeds {
     result == not every partition in 0..(@size_of(topic) else 0) {
-      @has_lost_only_before(topic, partition, time)
+      @has_lost_only_before(topic, partition, stamp_for(time))
     }
   }
 
+  stamp = stamp_for(time)
   any partition in 0..@partition_count(topic) {
-    @removed_through(topic, partition) is some(last) and last >= time
+    @removed_through(topic, partition) is some(last) and last >= stamp
   }
 }
 

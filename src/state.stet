@@ -118,9 +118,8 @@ pub fn State.rewind(edit self, id: GroupId, time: Moment, guesses: [Offset] = []
   claim @groups.differs_only_in(old @groups, id)
 
   if not @groups.has(id) { fail Rejection.missing }
-  stamp = topics.stamp_for(time)
-  if @topics.has_lost_since(id.0, stamp) { fail Rejection.gone }
-  @groups.rewind(id, @topics.offsets_at(id.0, stamp, guesses))
+  if @topics.has_lost_since(id.0, time) { fail Rejection.gone }
+  @groups.rewind(id, @topics.offsets_at(id.0, time, guesses))
 }
 
 pub fn State.rewind_to_start(edit self, id: GroupId) {

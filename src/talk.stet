@@ -6,19 +6,18 @@ import server/listener
 import server/rules
 import server/store
 import ./batch
-import ./changes
 import ./coordinator { Timeouts }
 import ./groups { GroupId, Origin }
 import ./history
 import ./lag
-import ./ledger
 import ./member { Member }
 import ./names { Name }
-import ./protocol { Append, Request }
+import ./producer
+import ./protocol { Request }
 import ./rejection { Rejection }
-import ./retention { Chore, Effort }
+import ./rewind
 import ./state { database }
-import ./topics { Budget, Topics }
+import ./topics { Budget }
 
 pub const options: listener.Options = listener.Options {
   idle_timeout: 5m,
@@ -79,7 +78,7 @@ fn Session.respond(edit self, edit connection: listener.Connection, request: Req
     }
     :topics =>
       protocol.listing(database.state().topics.list().map(((topic, count)) => "{topic} {count}"))
-    :append(first) => append_all(batch.appends(edit connection, first))
+    :append(first) => producer.append_all(batch.appends(edit connection, first))
     :read(topic, start, limit) => {
       connection.reserve_memory(protocol.reply_memory)
       store.read_state(database.state(), state => {
@@ -96,8 +95,8 @@ fn Session.respond(edit self, edit connection: listener.Connection, request: Req
     }
     :groups(topic) => protocol.listing(lag.of_topic(database.state(), topic))
     :lag(group) => protocol.listing(lag.of_group(database.state(), group))
-    :rewind(group, to) => protocol.listing(rewind(group, to))
-    :rewind_to_start(group) => protocol.listing(rewind_to_start(group))
+    :rewind(group, to) => protocol.listing(rewind.to_time(group, to))
+    :rewind_to_start(group) => protocol.listing(rewind.to_start(group))
     :forget(group) => {
       database.change(rules.no_caller(), (state, _) => state.groups.forget(group))
       "OK\n"
@@ -134,64 +133,4 @@ fn Session.join(
 fn Session.joined(edit self) -> edit Member fails Rejection {
   edit joined = @member else fail Rejection.not_joined
   joined
-}
-
-// Saves all of the records or none, and returns a line of reply for each.
-fn append_all(appends: [Append]) -> Text {
-  chores = chores_of(database.state().topics, appends)
-  ledger.in_turn(
-    appends.sum(effort_of),
-    chores,
-    () => changes.fail_if_stopped(() => save_appends(appends)),
-  )
-}
-
-fn save_appends(appends: [Append]) -> Text {
-  database.change(rules.no_caller(), (state, tx) => {
-    var replies = ""
-    for append in appends {
-      place = state.topics.append(append.topic, append.key, append.value, tx.now)
-      replies.add("OK {place.partition} {place.offset}\n")
-    }
-
-    replies
-  })
-}
-
-fn effort_of(append: Append) -> Effort { retention.effort_for(append.key.size + append.value.size) }
-
-// Returns how much each of the appends adds to its partition, if its topic has limits.
-fn chores_of(log: Topics, appends: [Append]) -> List<Chore> {
-  var chores = List<Chore>()
-  for append in appends {
-    topic = append.topic
-    if not log.has_limits(topic) { continue }
-    chores.push(Chore {
-      topic,
-      partition: log.partition_for(topic, append.key),
-      effort: effort_of(append),
-    })
-  }
-
-  chores
-}
-
-// Returns the group's lag afterward.
-fn rewind(group: GroupId, to: Moment) -> List<Text> {
-  // A first search holds up no writers, and leaves little for the one in the change to do.
-  stamp = topics.stamp_for(to)
-  guesses = store.read_state(database.state(), state => state.topics.offsets_at(group.0, stamp))
-  changes.fail_if_stopped(() => database.change(rules.no_caller(), (state, tx) => {
-    tx.allow_when_full()
-    state.rewind(group, to, guesses)
-    lag.of_group(state, group)
-  }))
-}
-
-fn rewind_to_start(group: GroupId) -> List<Text> {
-  database.change(rules.no_caller(), (state, tx) => {
-    tx.allow_when_full()
-    state.rewind_to_start(group)
-    lag.of_group(state, group)
-  })
 }

@@ -16,7 +16,7 @@ pub fn Record.size(self) -> Size { @key.size + @value.size }
 
 // The time that a record gets if it's appended at that moment, since the store's clock gives whole
 // milliseconds. Compare a record's time with this, and not with the moment itself.
-pub fn stamp_for(moment: Moment) -> Moment { moment.round_down(1ms) }
+fn stamp_for(moment: Moment) -> Moment { moment.round_down(1ms) }
 
 pub data Place { partition: Partition, offset: Offset }
 
@@ -259,18 +259,19 @@ pub spec fn Topics.has_run(self, topic: Name, start: Place, records: [Record]) -
   }
 }
 
-// Returns, for each partition, the offset of its first record from that time on, or else its end.
-// Where a guess is right, it reads only the two records around it.
+// Returns, for each partition, the offset of its first record from that time's millisecond on, or
+// else its end. Where a guess is right, it reads only the two records around it.
 pub fn Topics.offsets_at(self, topic: Name, time: Moment, guesses: [Offset] = []) -> List<Offset> {
   claim succeeds == (@partition_counts.row(topic) is not none)
   claim if succeeds and @is_valid() {
     @partition_counts.row(topic) == result.size and every partition in 0..result.size {
-      @divides_at(topic, partition, result[partition], time)
+      @divides_at(topic, partition, result[partition], stamp_for(time))
     }
   }
 
+  stamp = stamp_for(time)
   List.filled_by(@partition_count(topic), partition => {
-    @offset_at(topic, partition, time, guesses.get(partition) else 0)
+    @offset_at(topic, partition, stamp, guesses.get(partition) else 0)
   })
 }
 
