@@ -140,7 +140,7 @@ fn Consumer.read(
   claim if (old self).is_within(state.topics) {
     @is_within(state.topics)
       and if every p in partitions {
-        p < (state.topics.size_of(@group.0) else 0)
+        p < (state.topics.partition_count_of(@group.0) else 0)
           and ((old self).next(p) else 0) >= state.topics.start(@group.0, p)
       } {
         succeeds

@@ -18,6 +18,8 @@ pub type Origin = start | end
 // For each partition, the offset of the first record that the group hasn't finished with.
 data Positions { offsets: List<Offset> }
 
+fn Positions.has_passed(self, place: Place) -> Bool { @offsets[place.partition] > place.offset }
+
 pub type Groups {
   positions: store.Table<GroupId, Positions> = store.Table(),
   // If it has members.
@@ -38,19 +40,28 @@ pub fn Groups.offsets(self, id: GroupId) -> List<Offset> {
   @positions.get(id)?.offsets else fail Rejection.missing
 }
 
-// Returns those of the topic's records that no group still needs. It stops looking at groups once
-// all of them are held, so one that's idle makes this quicker.
-pub fn Groups.not_held(self, topic: Name, take places: List<Place>) -> List<Place> {
-  var free = places
+// Some records, divided into those that no group still needs, and the rest. Each of those is listed
+// under the first group by name that needs it.
+pub data Holds { free: List<Place>, held_by: List<(Name, List<Place>)> }
+
+// This is for reports and for finding work, so it has to be quick. It stops looking at groups once
+// all of the records are held, which one idle group usually sees to.
+pub fn Groups.holds_on(self, topic: Name, take places: List<Place>) -> Holds {
+  var free = places, held_by = List<(Name, List<Place>)>()
   for row in @positions.all().under(topic) {
     if free.is_empty() { break }
-    row.read(group => free.retain(place => group.offsets[place.partition] > place.offset))
+    row.read(group => {
+      if free.all(place => group.has_passed(place)) { return }
+      held_by.push((row.key().1, free.filter(place => not group.has_passed(place))))
+      free.retain(place => group.has_passed(place))
+    })
   }
 
-  free
+  Holds { free, held_by }
 }
 
 // Returns, for each of the topic's partitions, the lowest of the groups' positions and its end.
+// That's how far a removal may go, so unlike `holds_on`, it reads every group and is proved.
 pub fn Groups.passed_by_all(self, topic: Name, take ends: List<Offset>) -> List<Offset> {
   claim if succeeds {
     every group: Name { @is_past((topic, group), result) }
@@ -327,7 +338,7 @@ pub fn Groups.rewind(edit self, id: GroupId, targets: [Offset]) {
 pub spec fn Groups.has_partitions_of(self, log: Topics) -> Bool {
   every id: GroupId {
     match @positions.row(id) {
-      some(row) => log.size_of(id.0) == row.offsets.size
+      some(row) => log.partition_count_of(id.0) == row.offsets.size
         and (if @rosters.row(id) is some(roster) { roster.slots.size == row.offsets.size })
       none => @rosters.row(id) is none
     }

@@ -9,9 +9,9 @@ pub fn Topics.removed_through(self, topic: Name, partition: Partition) -> Moment
 
 // Whether any of the topic's partitions has lost a record from that time's millisecond on.
 pub fn Topics.has_lost_since(self, topic: Name, time: Moment) -> Bool {
-  claim succeeds == (@size_of(topic) is not none)
+  claim succeeds == (@partition_count_of(topic) is not none)
   claim if succeeds {
-    result == not every partition in 0..(@size_of(topic) else 0) {
+    result == not every partition in 0..(@partition_count_of(topic) else 0) {
       @has_lost_only_before(topic, partition, stamp_for(time))
     }
   }
@@ -56,15 +56,12 @@ pub fn Topics.is_oldest_due(self, topic: Name, partition: Partition, now: Moment
   limits.is_due(kept.oldest_time, kept.bytes, now)
 }
 
-// Returns the partitions whose oldest record is due.
-pub fn Topics.due_partitions(self, topic: Name, now: Moment) -> List<Partition> {
-  var due = List<Partition>()
-  if not @retention.has(topic) { return due }
-  for partition in 0..@partition_count(topic) {
-    if @is_oldest_due(topic, partition, now) { due.push(partition) }
-  }
-
-  due
+// Returns the place of the oldest record in each of those partitions, if it's due.
+pub fn Topics.due_oldest(self, topic: Name, partitions: [Partition], now: Moment) -> List<Place> {
+  if not @has_limits(topic) { return [] }
+  partitions
+    .filter(partition => @is_oldest_due(topic, partition, now))
+    .map(partition => Place { partition, offset: @start(topic, partition) })
 }
 
 // Removes a partition's due records before `stop`, oldest first, until the effort is spent.

@@ -3,7 +3,7 @@
 import server/saved_state
 import server/store
 import ./balance { MemberId }
-import ./groups { GroupId, Groups, Origin }
+import ./groups { GroupId, Groups, Holds, Origin }
 import ./names { Name, Offset, Partition }
 import ./rejection { Rejection }
 import ./retention { Chore, Effort }
@@ -47,13 +47,13 @@ pub fn State.join(
   deadline: MonotonicTime,
 ) {
   // Only a missing topic or a quota can refuse a join, and then nothing changes.
-  claim succeeds == (@topics.size_of(id.0) is not none and (old @groups).has_room_in(id))
+  claim succeeds == (@topics.partition_count_of(id.0) is not none and (old @groups).has_room_in(id))
   claim if fails and (old self).is_valid() { identical(self, old self) }
   claim identical(@topics, old @topics)
 
   // **Beginnings.** A new group begins at all of its partitions' starts, or at all of their ends.
   claim if succeeds and not (old @groups).has(id) {
-    every partition in 0..(@topics.size_of(id.0) else 0) {
+    every partition in 0..(@topics.partition_count_of(id.0) else 0) {
       @groups.position(id, partition)
         == if origin is :end {
           @topics.end(id.0, partition)
@@ -86,9 +86,10 @@ pub fn State.rewind(edit self, id: GroupId, time: Moment, guesses: [Offset] = []
   // It's refused, and changes nothing, exactly if a partition has lost such a record.
   claim if (old self).is_valid() {
     succeeds
-      == ((old @groups).has(id) and every partition in 0..(@topics.size_of(id.0) else 0) {
-        if @topics.removed_through(id.0, partition) is some(last) { last.ms() < time.ms() }
-      })
+      == ((old @groups).has(id)
+        and every partition in 0..(@topics.partition_count_of(id.0) else 0) {
+          if @topics.removed_through(id.0, partition) is some(last) { last.ms() < time.ms() }
+        })
   }
 
   claim if fails { identical(self, old self) }
@@ -143,12 +144,14 @@ pub fn State.rewind_to_start(edit self, id: GroupId) {
   @groups.rewind(id, @topics.starts(id.0))
 }
 
+// Says which of those partitions' oldest records are due, and who holds them.
+pub fn State.due_holds(self, topic: Name, partitions: [Partition], now: Moment) -> Holds {
+  @groups.holds_on(topic, @topics.due_oldest(topic, partitions, now))
+}
+
 // Returns those of the topic's partitions whose oldest record may be removed.
 pub fn State.removable(self, topic: Name, partitions: [Partition], now: Moment) -> List<Partition> {
-  due = partitions
-    .filter(partition => @topics.is_oldest_due(topic, partition, now))
-    .map(partition => Place { partition, offset: @topics.start(topic, partition) })
-  @groups.not_held(topic, due).map(oldest => oldest.partition)
+  @due_holds(topic, partitions, now).free.map(oldest => oldest.partition)
 }
 
 // How far a removal got through its chores. It reaches all of them unless its effort is spent.

@@ -226,6 +226,20 @@ test "a partition is removable only if its oldest record is due, and no group is
   expect state.removable("t", [0, 1], at(16)) == [0]
 }
 
+test "each due record's holder is the first group by name that's still at it" {
+  var state = State {}
+  state.topics.create("t", 2)
+  state.topics.set_limits("t", Limits { bytes: 0 })
+  for key in ["k4", "k0"] { _ = state.topics.append("t", key, "", at(0)) }
+
+  for (name, position) in [("c", 0), ("b", 0), ("a", 1)] { state.add_group(("t", name), position) }
+
+  holds = state.due_holds("t", [0, 1], at(0))
+  expect holds.free.is_empty()
+  expect holds.held_by.map(((name, places)) => "{name} {places.map(it => it.partition)}")
+    == ["a [1]", "b [0]"]
+}
+
 test "each partition gets its own effort in a removal, however far the one before it went over" {
   var state = State {}
   state.topics.create("t", 2)

@@ -58,7 +58,9 @@ pub Topics is store.Tables
 pub fn Topics.new() -> Topics { Topics {} }
 
 // The topic's number of partitions, if it exists.
-pub spec fn Topics.size_of(self, topic: Name) -> PartitionCount? { @partition_counts.row(topic) }
+pub spec fn Topics.partition_count_of(self, topic: Name) -> PartitionCount? {
+  @partition_counts.row(topic)
+}
 
 pub spec fn Topics.record_at(self, topic: Name, partition: Partition, offset: Offset) -> Record? {
   @records.row((topic, partition, offset))
@@ -98,7 +100,7 @@ spec fn Topics.keeps_keys_together(self) -> Bool {
 
 pub fn Topics.create(edit self, topic: Name, partition_count: PartitionCount) {
   claim if succeeds {
-    (old self).size_of(topic) is none and @size_of(topic) == partition_count
+    (old self).partition_count_of(topic) is none and @partition_count_of(topic) == partition_count
   }
 
   claim if (old self).is_valid() { @is_valid() }
@@ -218,7 +220,7 @@ pub fn Budget.is_spent(self) -> Bool { @records == 0 or @bytes <= 0 }
 // Returns consecutive records from `start` on, as many as the budget allows.
 pub fn Topics.read(self, topic: Name, start: Place, edit budget: Budget) -> List<Record> {
   claim succeeds
-    == (@size_of(topic) is some(count)
+    == (@partition_count_of(topic) is some(count)
       and start.partition < count
       and @start(topic, start.partition) <= start.offset <= @end(topic, start.partition))
 
