@@ -134,7 +134,7 @@ fn Sweeper.sweep(edit self, chores: [Chore], effort: Effort) -> Progress {
 
   changes.isolated(() => remove(chores, effort)) catch tasks.StopReport(stop) {
     if stop.reason is not :panic or tasks.is_canceled() { fail stop }
-    if chores.size == 1 {
+    if chores.size <= 1 {
       @leave_alone(chores[0], stop)
       return Progress { reached: 1, is_effort_spent: false }
     }
