@@ -26,20 +26,20 @@ test "appends of any sizes all get a turn, in order, and only so many between tw
 ) {
   var books = Books()
   efforts = sizes.map(size => 1 + Int(size) * 200)
-  var places = List<Effort>()
+  var numbers = List<TicketNumber>()
   for effort in efforts {
-    places.push(books.get_in_line(effort, leaves_debts: true) else panic("a debtor gets a place"))
+    numbers.push(books.get_in_line(effort, leaves_debts: true) else panic("a debtor gets a number"))
   }
 
   var since_payment = 0
-  for i, place in places {
-    if not books.is_turn_of(place) {
-      expect books.is_payment_due() and not places[i..].any(later => books.is_turn_of(later))
+  for i, number in numbers {
+    if not books.is_turn_of(number) {
+      expect books.is_payment_due() and not numbers[i..].any(later => books.is_turn_of(later))
       _ = books.take_debts()
       since_payment = 0
     }
 
-    expect books.is_turn_of(place) and since_payment < 8 * megabyte
+    expect books.is_turn_of(number) and since_payment < 8 * megabyte
     books.charge(efforts[i], [chore_of("t", 0, efforts[i])])
     since_payment += efforts[i]
   }
@@ -53,8 +53,8 @@ test "appends that leave no debts wait only if they're a crowd, and debtors are 
   }
 
   for payment in 0..2 {
-    expect books.get_in_line(8 * megabyte, leaves_debts: true) is some(place)
-      and not books.is_turn_of(place)
+    expect books.get_in_line(8 * megabyte, leaves_debts: true) is some(number)
+      and not books.is_turn_of(number)
     expect books.get_in_line(megabyte, leaves_debts: false) is none
     expect books.get_in_line(megabyte, leaves_debts: false) == (16 + 9 * payment) * megabyte
 
