@@ -1,22 +1,8 @@
-// Proves that no fair plan moves fewer partitions than the one from `balance.rebalance`. Nothing
-// here runs.
+// Proves that no fair plan moves fewer partitions than one that wastes no move, as those from
+// `balance.rebalance` do. `roster.plan_is_shortest` applies that to a group. Nothing here runs.
 import ./balance { MemberId, is_fair, share, wastes_no_move }
 
-pub proof fn no_fair_plan_moves_fewer(
-  owners: [MemberId],
-  members: [MemberId],
-  is_handing_over: [Bool],
-  other: [MemberId],
-) {
-  require members.size > 0, owners.size > 0, is_handing_over.size == owners.size
-  require are_distinct(members)
-  require other.size == owners.size, is_fair(other, members)
-  claim moves(owners, balance.rebalance(owners, members, is_handing_over)) <= moves(owners, other)
-
-  thrift_is_best(owners, balance.rebalance(owners, members, is_handing_over), other, members)
-}
-
-pub spec fn are_distinct(members: [MemberId]) -> Bool {
+spec fn are_distinct(members: [MemberId]) -> Bool {
   every j in 0..members.size {
     every i in 0..j { members[i] != members[j] }
   }
