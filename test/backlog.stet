@@ -4,14 +4,6 @@ import settings
 import tasks
 import ./client { Client, for_topics, random_value, verify, with_server }
 
-fn check_prompt_append(edit client: Client) -> Text {
-  sent = Clock.monotonic()
-  reply = client.ask("APPEND other k v")
-  waited = Clock.monotonic() - sent
-  verify(waited < 1s, "a backlog holds up no request for over a second, but one took {waited}")
-  reply
-}
-
 fn check_burst(port: net.Port, edit operator: Client) {
   operator.ask_all(["CREATE other 2"] + for_topics(topic => "CREATE {topic} 1"))
   value = random_value(500_000)
@@ -24,7 +16,7 @@ fn check_burst(port: net.Port, edit operator: Client) {
   for edit producer in producers { producer.send_all(for_topics(topic => "APPEND {topic} k v")) }
 
   _ = tasks.sleep(50ms)
-  verify(check_prompt_append(edit operator) == "OK 1 0", "the other append is confirmed")
+  verify(operator.append_promptly() == "OK 1 0", "the other append is its first")
   for edit producer in producers { producer.confirm(100) }
 
   deadline = Clock.monotonic() + 120s
@@ -50,9 +42,7 @@ fn check_steady(port: net.Port, edit operator: Client) {
   _ = tasks.all(
     () => {
       var client = Client(port)
-      while Clock.monotonic() < end and tasks.sleep(10ms) is :woke {
-        verify(check_prompt_append(edit client).starts_with("OK "), "the other append is confirmed")
-      }
+      while Clock.monotonic() < end and tasks.sleep(10ms) is :woke { _ = client.append_promptly() }
     },
     () => tasks.each_index(500, n => {
       var producer = Client(port)

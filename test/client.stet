@@ -1,4 +1,5 @@
 // What the scripts share to drive the built server. They need its path in PROGRAM.
+// The test runner starts each script in an empty folder, and sets that and PORT.
 import codec
 import exec
 import io
@@ -45,6 +46,16 @@ pub fn Client.confirm(edit self, count: Size) {
     reply = @read_line()
     if not reply.starts_with("OK") { panic("expected OK, but got {reply}") }
   }
+}
+
+// Appends to the topic "other", which no backlog may hold up. Returns the reply.
+pub fn Client.append_promptly(edit self) -> Text {
+  sent = Clock.monotonic()
+  reply = @ask("APPEND other k v")
+  waited = Clock.monotonic() - sent
+  verify(reply.starts_with("OK "), "the other append is confirmed")
+  verify(waited < 1s, "a backlog holds up no request for over a second, but one took {waited}")
+  reply
 }
 
 // Returns each partition's number of kept records, and their size.
