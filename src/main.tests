@@ -13,7 +13,11 @@ import ./scenes { ask, ask_all, ask_last, ask_untimed }
 
 with scenarios
 
-fn with_server(scene: fn()) { scenarios.run(main, settings: scenes.arguments, scene) }
+fn with_server(session_timeout: Str? = none, scene: fn()) {
+  var settings = copy scenes.arguments
+  if session_timeout is some(timeout) { settings.extend(["--session-timeout", timeout]) }
+  scenarios.run(main, settings: settings, scene)
+}
 
 // ## Topics
 
@@ -282,7 +286,7 @@ test "a member that goes silent is dropped after the session timeout, and one th
 
 // Starts a server whose session timeout is a second. Ann owns both of t's partitions, and knows it.
 fn with_short_timeout(scene: fn()) {
-  scenarios.run(main, settings: scenes.arguments + ["--session-timeout", "1s"], () => {
+  with_server(session_timeout: "1s", () => {
     expect ask("ann", "CREATE t 2\nJOIN t g ann\nPOLL 0 0")
       == "OK\nOK 1 1000\nOK 2\nASSIGN 0 1 0\nASSIGN 1 1 0"
     scene()
@@ -436,33 +440,51 @@ test "whatever fails, a confirmed commit is kept, and a restart leaves no member
   })
 }
 
-// Joins, and does as it's asked for a few rounds. Returns the records that it was sent. It commits
-// each one, so no other member should be sent the same.
-fn consume(name: Str, rounds: Int) -> List<Text> {
+// A member that does as it's asked, and commits each record that it's sent.
+type Worker {
+  name: Text,
+  epochs: Map<Text, Text> = Map(),
+  positions: Map<Text, Int> = Map(),
+  received: List<Text> = [],  // The records' keys.
+}
+
+fn Worker.new(name: Str) -> Worker {
   join(name)
-  var epochs = Map<Text, Text>(), positions = Map<Text, Int>(), received = List<Text>()
-  for _ in 0..rounds {
-    for line in ask(name, "POLL 2 200").lines() {
-      match line.words().list() {
-        ["ASSIGN", partition, epoch, offset] => {
-          epochs[partition] = epoch
-          positions[partition] = offset.to_int() else panic("an offset is a number")
-        }
-        ["REVOKE", partition, epoch] => {
-          expect ask(name, "RELEASE {partition} {epoch} {positions[partition]}") == "OK"
-        }
-        ["RECORD", partition, offset, _, key, _] => {
-          expect offset.to_int() == positions[partition]
-          positions[partition] += 1
-          received.push(key)
-          expect ask(name, "COMMIT {partition} {epochs[partition]} {positions[partition]}") == "OK"
-        }
-        else => { expect line.starts_with("OK ") }
+  Worker { name }
+}
+
+// Returns the commits and releases that the poll's reply calls for.
+fn Worker.poll(edit self, limit: Int, wait_ms: Int) -> List<Text> {
+  var requests = List<Text>()
+  for line in ask(@name, "POLL {limit} {wait_ms}").lines() {
+    match line.words().list() {
+      ["ASSIGN", partition, epoch, offset] => {
+        @epochs[partition] = epoch
+        @positions[partition] = offset.to_int() else panic("an offset is a number")
       }
+      ["REVOKE", partition, epoch] =>
+        requests.push("RELEASE {partition} {epoch} {@positions[partition]}")
+      ["RECORD", partition, offset, _, key, _] => {
+        expect offset.to_int() == @positions[partition]
+        @positions[partition] += 1
+        @received.push(key)
+        requests.push("COMMIT {partition} {@epochs[partition]} {@positions[partition]}")
+      }
+      else => { expect line.starts_with("OK ") }
     }
   }
 
-  received
+  requests
+}
+
+// Works for a few short polls, and waits for each reply. Returns the keys that it was sent.
+fn consume(name: Str, rounds: Int) -> List<Text> {
+  var worker = Worker(name)
+  for _ in 0..rounds {
+    for request in worker.poll(2, 200) { expect ask(name, request) == "OK" }
+  }
+
+  worker.received
 }
 
 test "members that join, read and leave at once handle each record exactly once between them" {
@@ -555,7 +577,7 @@ test "an owner that releases in time stays in the group" {
 }
 
 test "an owner that sends all of its releases at once isn't evicted for the time the disk takes" {
-  scenarios.run(main, settings: scenes.arguments + ["--session-timeout", "1s"], () => {
+  with_server(session_timeout: "1s", () => {
     expect ask("ann", "CREATE t 256\nJOIN t g ann\nPOLL 0 0").count("ASSIGN") == 256
     set_disk_fault(:slow(20ms))
     join("bob")
@@ -563,33 +585,6 @@ test "an owner that sends all of its releases at once isn't evicted for the time
     expect ask_all("ann", releases) == List<Text>.filled(128, "OK")
     expect ask("admin", "GROUPS t") == "OK 1\ng 0 2 settled"
   })
-}
-
-// Answers each poll at once, with a commit for each record and a release for each request, until
-// `end`. All of those have to be accepted.
-fn obey(name: Str, end: MonotonicTime) {
-  join(name)
-  var epochs = Map<Text, Text>(), positions = Map<Text, Int>()
-  while Clock.monotonic() < end {
-    var requests = List<Text>()
-    for line in ask(name, "POLL 10000 5000").lines() {
-      match line.words().list() {
-        ["ASSIGN", partition, epoch, offset] => {
-          epochs[partition] = epoch
-          positions[partition] = offset.to_int() else panic("an offset is a number")
-        }
-        ["REVOKE", partition, epoch] =>
-          requests.push("RELEASE {partition} {epoch} {positions[partition]}")
-        ["RECORD", partition, ..] => {
-          positions[partition] += 1
-          requests.push("COMMIT {partition} {epochs[partition]} {positions[partition]}")
-        }
-        else => { expect line.starts_with("OK ") }
-      }
-    }
-
-    expect ask_all(name, requests) == List<Text>.filled(requests.size, "OK")
-  }
 }
 
 test "at any size and on a slow disk, members that answer at once all stay, settle and catch up" (
@@ -608,7 +603,11 @@ test "at any size and on a slow disk, members that answer at once all stay, sett
     end = Clock.monotonic() + 40s
     _ = tasks.map_index(arrivals.size, i => {
       wait(arrivals[i])
-      obey("m{i}", end)
+      var worker = Worker("m{i}")
+      while Clock.monotonic() < end {
+        requests = worker.poll(10_000, 5000)
+        expect ask_all(worker.name, requests) == List<Text>.filled(requests.size, "OK")
+      }
     })
 
     expect ask("admin", "GROUPS t") == "OK 1\ng 0 {arrivals.size} settled"
@@ -650,7 +649,7 @@ fn read_past_a_later_record() -> Text {
   expect ask("producer", "APPEND t d 4") == "OK 0 2"
   join("ann")
   expect ask("ann", "POLL 9 0\nCOMMIT 0 1 3\nCOMMIT 1 1 1").ends_with("\nOK\nOK")
-  ask("admin", "READ t 0 2 1").words().get(5) else panic("a record has a time")
+  time_of("admin", "t 0 2")
 }
 
 test "a rewind makes a running group read again from that time, and refuses earlier commits" {
@@ -779,10 +778,31 @@ test "an operator sees each partition's size, in bytes of keys and values" {
   })
 }
 
-// Gives removal the time that it's allowed, and returns the listing's lines.
+// Returns the lines of the topic's PARTITIONS listing.
 fn partitions(topic: Str) -> Text {
-  wait(2s)
   ask("admin", "PARTITIONS {topic}").cut('\n').1 else panic("there's no such topic")
+}
+
+// The same, once removal has had the time that it's allowed.
+fn after_removal(topic: Str) -> Text {
+  wait(2s)
+  partitions(topic)
+}
+
+data Extent { start: Int, end: Int, bytes: Int }
+
+// Picks out the numbers in that listing, for each partition.
+fn extents(listing: Str) -> List<Extent> {
+  listing.lines().map(line => {
+    [some(first), some(end), some(bytes)] =
+      line.words().map(word => word.to_int())[1..4] else panic("not a partition: {line}")
+    Extent { start: first, end, bytes }
+  })
+}
+
+// `place` is the record's topic, partition and offset, as READ takes them.
+fn time_of(connection: Str, place: Str) -> Text {
+  ask(connection, "READ {place} 1").words().get(5) else panic("a record has a time")
 }
 
 // Appends the records 10 ms apart or more, and returns their times.
@@ -790,7 +810,7 @@ fn append_timed(topic: Str, records: [Str]) -> List<Text> {
   records.map(record => {
     wait(10ms)
     place = ask("producer", "APPEND {topic} {record}").trim_prefix("OK ")
-    "{ask("producer", "READ {topic} {place} 1").words().get(5) else panic("a record has a time")}"
+    time_of("producer", "{topic} {place}")
   })
 }
 
@@ -800,12 +820,12 @@ test "records over the size limit go for good, and a new group begins with those
   with_server(() => {
     expect ask("admin", "CREATE a 1") == "OK"
     times = append_timed("a", ["k 1234"; 5])
-    expect ask("admin", "RETAIN a") == "OK - -" and partitions("a") == "0 0 5 25 - -"
-    expect ask("admin", "RETAIN a - 10") == "OK" and partitions("a") == "0 3 5 10 {times[2]} -"
+    expect ask("admin", "RETAIN a") == "OK - -" and after_removal("a") == "0 0 5 25 - -"
+    expect ask("admin", "RETAIN a - 10") == "OK" and after_removal("a") == "0 3 5 10 {times[2]} -"
     expect ask_untimed("reader", "READ a 0 2 9\nREAD a 0 3 9\nREAD a 0 6 9")
       == "ERR gone\nOK 2\nRECORD 0 3 k 1234\nRECORD 0 4 k 1234\nERR range"
-    expect ask("admin", "RETAIN a - 9") == "OK" and partitions("a") == "0 4 5 5 {times[3]} -"
-    expect ask("admin", "RETAIN a - -") == "OK" and partitions("a") == "0 4 5 5 {times[3]} -"
+    expect ask("admin", "RETAIN a - 9") == "OK" and after_removal("a") == "0 4 5 5 {times[3]} -"
+    expect ask("admin", "RETAIN a - -") == "OK" and after_removal("a") == "0 4 5 5 {times[3]} -"
 
     expect ask_untimed("w", "JOIN a g w\nPOLL 9 0")
       == "OK 1 15000\nOK 2\nASSIGN 0 1 4\nRECORD 0 4 k 1234"
@@ -821,18 +841,18 @@ test "groups hold due records until they commit them or are forgotten, even afte
       expect ask(name, "JOIN b {name} m\nPOLL 9 0").count("RECORD") == 4
     }
 
-    expect ask("admin", "RETAIN b - 0") == "OK" and partitions("b") == "0 0 4 20 - x"
+    expect ask("admin", "RETAIN b - 0") == "OK" and after_removal("b") == "0 0 4 20 - x"
     expect ask("x", "COMMIT 0 1 3") == "OK" and ask("y", "COMMIT 0 1 1") == "OK"
     close("y")
-    expect partitions("b") == "0 1 4 15 {times[0]} y"
-    expect ask("admin", "FORGET b y") == "OK" and partitions("b") == "0 3 4 5 {times[2]} x"
-    expect ask("x", "COMMIT 0 1 4") == "OK" and partitions("b") == "0 4 4 0 {times[3]} -"
+    expect after_removal("b") == "0 1 4 15 {times[0]} y"
+    expect ask("admin", "FORGET b y") == "OK" and after_removal("b") == "0 3 4 5 {times[2]} x"
+    expect ask("x", "COMMIT 0 1 4") == "OK" and after_removal("b") == "0 4 4 0 {times[3]} -"
 
     kill()
     start([])
     close("admin")
     expect ask("admin", "RETAIN b\nAPPEND b k next") == "OK - 0\nOK 0 4"
-    expect partitions("b") == "0 4 5 5 {times[3]} x"
+    expect after_removal("b") == "0 4 5 5 {times[3]} x"
   })
 }
 
@@ -844,7 +864,7 @@ test "an old record goes with no request, and times don't go back after that and
     expect ask_untimed("admin", "READ c 0 0 9") == "OK 1\nRECORD 0 0 k v"
     wait(4s)
     expect ask("admin", "READ c 0 0 9\nREAD c 0 1 9") == "ERR gone\nOK 0"
-    expect partitions("c") == "0 1 1 0 {times[0]} -"
+    expect after_removal("c") == "0 1 1 0 {times[0]} -"
 
     power_loss()
     move_clock(-1h)
@@ -859,7 +879,7 @@ test "a rewind that would miss a removed record is refused, and changes nothing"
     lost = append_timed("d", ["bob 1", "ann 2", "ann 3"])[1]
     expect ask("m", "JOIN d g m\nPOLL 9 0\nCOMMIT 0 1 1\nCOMMIT 1 1 2").ends_with("\nOK\nOK")
     expect ask("admin", "RETAIN d - 4") == "OK"
-    expect partitions("d") == "0 0 1 4 - -\n1 1 2 4 {lost} -"
+    expect after_removal("d") == "0 0 1 4 - -\n1 1 2 4 {lost} -"
 
     expect ask("admin", "REWIND d g {lost}\nREWIND d no {lost}") == "ERR gone\nERR missing"
     expect ask("m", "COMMIT 1 1 2") == "OK"
@@ -879,11 +899,11 @@ test "a rewound group holds its records again, until a release passes them" {
     times = append_timed("t", ["k 1234"; 2])
     expect ask("w", "POLL 9 0\nCOMMIT 0 1 2").ends_with("\nOK")
     expect ask("admin", "REWIND t g start") == "OK 1\n0 0 2 2 w#1"
-    expect ask("admin", "RETAIN t - 0") == "OK" and partitions("t") == "0 0 2 10 - g"
+    expect ask("admin", "RETAIN t - 0") == "OK" and after_removal("t") == "0 0 2 10 - g"
 
     expect ask_untimed("w", "POLL 9 0")
       == "OK 3\nASSIGN 0 2 0\nRECORD 0 0 k 1234\nRECORD 0 1 k 1234"
-    expect ask("w", "RELEASE 0 2 1") == "OK" and partitions("t") == "0 1 2 5 {times[0]} g"
+    expect ask("w", "RELEASE 0 2 1") == "OK" and after_removal("t") == "0 1 2 5 {times[0]} g"
   })
 }
 
@@ -907,7 +927,7 @@ test "a rewind takes a time as the start of its millisecond, for where it goes a
     expect ask("admin", "REWIND u g {finely(at + 1ms)}") == "OK 1\n0 1 1 0 w#1"
     expect ask("w", "POLL 9 0") == "OK 1\nASSIGN 0 4 1"
 
-    expect ask("admin", "RETAIN u - 0") == "OK" and partitions("u") == "0 1 1 0 {saved} -"
+    expect ask("admin", "RETAIN u - 0") == "OK" and after_removal("u") == "0 1 1 0 {saved} -"
     expect ask("admin", "REWIND u g {finely(at + 1us)}") == "ERR gone"
     expect ask("w", "COMMIT 0 4 1") == "OK"
     expect ask("admin", "REWIND u g {finely(at + 1ms)}") == "OK 1\n0 1 1 0 w#1"
@@ -932,11 +952,7 @@ fn append_in_crowd() -> List<Text> {
   })
 }
 
-fn size_of(topic: Str) -> Int {
-  ask("admin", "PARTITIONS {topic}")
-    .lines()[1..]
-    .sum(line => line.words().get(3)?.to_int() else panic("a partition has a size"))
-}
+fn kept_bytes() -> Int { extents(partitions("t")).sum(extent => extent.bytes) }
 
 test "a crowd waits its turn for removal, which keeps up, and another topic's append goes ahead" {
   set_time_limit(120s)
@@ -949,13 +965,13 @@ test "a crowd waits its turn for removal, which keeps up, and another topic's ap
         }
       },
       () => {
-        expect becomes_true(1s, () => size_of("t") > 0)
-        expect ask("admin", "APPEND other k v") == "OK 0 0" and range_of("t", 0).1 < 30
-        expect consistently(20s, () => size_of("t") < 20_000_000)
+        expect becomes_true(1s, () => kept_bytes() > 0)
+        expect ask("admin", "APPEND other k v") == "OK 0 0" and extents(partitions("t"))[0].end < 30
+        expect consistently(20s, () => kept_bytes() < 20_000_000)
       },
     )
 
-    expect partitions("t").count(" 59 60 500002 ") == 2
+    expect after_removal("t").count(" 59 60 500002 ") == 2
   })
 }
 
@@ -981,7 +997,7 @@ test "a shutdown answers the appends that are waiting their turn" {
   with_busy_topic(() => {
     set_disk_fault(:slow(10ms))
     (replies, _) = tasks.all(append_in_crowd, () => {
-      expect becomes_true(1s, () => size_of("t") > 0)
+      expect becomes_true(1s, () => kept_bytes() > 0)
       send_sigterm()
     })
 
@@ -1019,7 +1035,7 @@ test "a thousand topics each lose their old records in time" {
 }
 
 // Makes all of t's records due, and takes the action at any time until the sweeper's next turn is
-// over. There may be an append too, since that also removes records.
+// over. Half of the runs also append a record, which is due at once and may miss that turn.
 fn race_with_removal(action: concurrent fn() -> Text) -> Text {
   set_disk_fault(:slow(50ms))
   (_, reply) = simulate(
@@ -1046,7 +1062,7 @@ test "a rewind that races with a removal either replays every record or is refus
     reply = race_with_removal(() => ask("operator", "REWIND t g 1970-01-01T00:00:00Z"))
     heard = ask_untimed("ann", "POLL 9 0")
     if reply == "ERR gone" {
-      expect not heard.contains("ASSIGN") and partitions("t").starts_with("0 3 3 0 ")
+      expect not heard.contains("ASSIGN") and after_removal("t").starts_with("0 3 3 0 ")
     } else {
       expect reply.starts_with("OK 2\n0 0 3 3 ")
       expect ["0 0 d 1", "0 1 d 2", "0 2 d 4", "1 0 a 3"].all(it => heard.contains("RECORD {it}"))
@@ -1062,8 +1078,8 @@ test "a group that's created or rewound to the start during a removal holds what
     request = if is_new { "JOIN t g ann" } else { "REWIND t g start" }
     expect race_with_removal(() => ask("ann", request)).starts_with("OK ")
     heard = ask("ann", "POLL 9 0")
-    for line in partitions("t").lines() {
-      [partition, first, end, ..] = line.words().list() else panic("a partition has a start")
+    for partition, extent in extents(after_removal("t")) {
+      Extent { start: first, end, .. } = extent
       expect heard.contains("ASSIGN {partition} {if is_new { 1 } else { 2 }} {first}")
       expect heard.contains("RECORD {partition} {first} ") == (first != end)
     }
@@ -1097,7 +1113,7 @@ test "an older release's data opens with no limits, and the right sizes" {
     start([])
     expect ask("admin", "RETAIN e\nPARTITIONS e") == "OK - -\nOK 1\n0 0 3 9 - -"
     expect ask("admin", "RETAIN e - 3") == "OK"
-    expect partitions("e") == "0 2 3 3 2027-01-06T08:08:43.921Z -"
+    expect after_removal("e") == "0 2 3 3 2027-01-06T08:08:43.921Z -"
     expect ask("admin", "APPEND f d 333\nAPPEND f a 1") == "OK 0 2\nOK 1 0"
 
     power_loss()
@@ -1107,7 +1123,7 @@ test "an older release's data opens with no limits, and the right sizes" {
 
     close("admin")
     expect ask("admin", "RETAIN f 86400000 -") == "OK"
-    expect partitions("f") == "0 1 3 7 2027-01-06T08:08:43.944Z g\n1 0 1 2 - -"
+    expect after_removal("f") == "0 1 3 7 2027-01-06T08:08:43.944Z g\n1 0 1 2 - -"
   })
 }
 
@@ -1178,7 +1194,7 @@ test "a group holds nothing from before where it began, and can be rewound into 
     expect ask("admin", "CREATE i 1") == "OK"
     times = append_timed("i", ["k 1234"; 4])
     expect ask("w", "JOIN i g w end") == "OK 1 15000"
-    expect ask("admin", "RETAIN i - 10") == "OK" and partitions("i") == "0 2 4 10 {times[1]} -"
+    expect ask("admin", "RETAIN i - 10") == "OK" and after_removal("i") == "0 2 4 10 {times[1]} -"
 
     expect ask("admin", "REWIND i g {times[1]}") == "ERR gone"
     expect ask("admin", "REWIND i g start") == "OK 1\n0 2 4 2 w#1"
@@ -1286,7 +1302,7 @@ test "a group that begins at the end during a removal holds just what's appended
   with_records(() => {
     expect race_with_removal(() => ask("ann", "JOIN t g ann end\nAPPEND t d 6")).ends_with("OK 0 2")
     expect values_in(ask("ann", "POLL 9 0")).join(" ") is "6" | "5 6"
-    expect partitions("t").starts_with("0 2 3 2 ")
+    expect after_removal("t").starts_with("0 2 3 2 ")
   })
 }
 
@@ -1387,7 +1403,7 @@ test "whatever fails during a removal, it takes just what's due and passed, once
   with_records(() => {
     join("ann")
     expect ask("ann", "POLL 9 0\nCOMMIT 0 1 1\nCOMMIT 1 1 1").ends_with("\nOK\nOK")
-    time = ask("ann", "READ t 0 0 1").words().get(5) else panic("a record has a time")
+    time = time_of("ann", "t 0 0")
     reply = simulate(() => {
       confirmation = ask("operator", "RETAIN t - 1")
       wait(1s)
@@ -1430,7 +1446,7 @@ fn is_confirmed(append: Str) -> Bool {
 test "once appends have filled the disk, limits make room, and then any amount more fits" {
   set_time_limit(120s)
   var rng = random.new(1)
-  append = "APPEND t k " + codec.base64(List.filled_by(300_000, _ => u8(rng.below(256))))
+  append = "APPEND t k " + random_value(edit rng, 400_000)
   with_server(() => {
     main_host().edit_disk(disk => { disk.free_bytes = 40 << 20 })
     expect ask("admin", "CREATE t 1") == "OK"
@@ -1441,7 +1457,7 @@ test "once appends have filled the disk, limits make room, and then any amount m
 
     expect 10 < count < 100 and ask_last("refused", append) == "ERR unavailable"
     expect ask("admin", "RETAIN t - 1000000") == "OK"
-    expect partitions("t").starts_with("0 {count - 2} {count} 800002 ")
+    expect after_removal("t").starts_with("0 {count - 2} {count} 800002 ")
     expect becomes_true(10s, () => is_confirmed(append))
     for i in 1..150 { expect ask("producer", append) == "OK 0 {count + i}" }
   })
@@ -1450,7 +1466,7 @@ test "once appends have filled the disk, limits make room, and then any amount m
 test "a damaged record that's due is left where it is, and the server goes on" {
   sim.allow_panics(2)  // The store stops each try to read it.
   var rng = random.new(1)
-  append = "APPEND t k " + codec.base64(List.filled_by(300_000, _ => u8(rng.below(256))))
+  append = "APPEND t k " + random_value(edit rng, 400_000)
   with_server(() => {
     expect ask("producer", "CREATE t 1") == "OK"
     for i in 0..30 { expect ask("producer", append) == "OK 0 {i}" }
@@ -1465,7 +1481,8 @@ test "a damaged record that's due is left where it is, and the server goes on" {
     start([])
     since = checkpoint()
     expect ask("admin", "RETAIN t - 0") == "OK"
-    expect partitions("t").starts_with("0 0 30 ") and since.was_logged("can't remove records yet")
+    expect after_removal("t").starts_with("0 0 30 ")
+      and since.was_logged("can't remove records yet")
   })
 }
 
@@ -1503,17 +1520,11 @@ test "a damaged record holds up neither another topic's removal nor its own topi
     damage(first)
     expect ask_last("reader", "READ a 0 0 1") == "ERR unavailable"
     expect ask_all("admin", ["RETAIN a - 1000000", "RETAIN b - 1000000"]) == ["OK", "OK"]
-    expect partitions("b").starts_with("0 28 30 800002 ") and partitions("a").starts_with("0 0 30 ")
+    expect after_removal("b").starts_with("0 28 30 800002 ")
+      and after_removal("a").starts_with("0 0 30 ")
     expect ask("ann", "APPEND a ann v") == "OK 1 0"
     expect ask("bob", "APPEND a bob v") is "OK 0 30" | "ERR unavailable"
   })
-}
-
-// Returns the partition's start and end.
-fn range_of(topic: Str, partition: Size) -> (Int, Int) {
-  line = ask("admin", "PARTITIONS {topic}").lines()[1 + partition]
-  [some(first), some(end)] = line.words().map(it => it.to_int())[1..3] else panic("it has both")
-  (first, end)
 }
 
 // Small records share a block of the file, so one bit can damage several, even in two partitions.
@@ -1566,7 +1577,7 @@ test "wherever damage is, just its partitions keep their due records, and append
 
     wait(2s)
     for i, (topic, partition, _) in homes {
-      (first, end) = range_of(topic, partition)
+      Extent { start: first, end, .. } = extents(partitions(topic))[partition]
       expect end == saved[i]
       expect if first_unreadable[i] is some(offset) { first <= offset } else { first == end }
     }
@@ -1592,7 +1603,7 @@ test "the server doesn't start if the damage is in the block that has the store'
 
 test "over the protocol, any order of requests and power failures agrees with a model" (seed: u64) {
   set_time_limit(120s)
-  scenarios.run(main, settings: scenes.arguments + ["--session-timeout", "1h"], () => {
+  with_server(session_timeout: "1h", () => {
     var model = Model(seed)
     for _ in 0..75 { model.take_step() }
 
