@@ -1,5 +1,4 @@
 // These tests run the real main on a simulated network, disk and clock.
-import codec
 import random
 import sim
 import tasks
@@ -8,16 +7,16 @@ import server/scenarios {
   becomes_true, checkpoint, close, consistently, kill, main_host, move_clock, power_loss,
   send_sigterm, set_disk_fault, start, wait, write_bytes,
 }
-import ./model { Model }
-import ./scenes { ask, ask_all, ask_last, ask_untimed }
+import ./scenes/client {
+  Extent, after_removal, append_timed, ask, ask_all, ask_last, ask_untimed, extents, join, notices,
+  partitions, poll_during, random_value, time_of,
+}
+import ./scenes/model { Model }
+import ./scenes/setups {
+  race_with_removal, read_past_a_later_record, with_records, with_server, with_short_timeout,
+}
 
 with scenarios
-
-fn with_server(session_timeout: Str? = none, scene: fn()) {
-  var settings = copy scenes.arguments
-  if session_timeout is some(timeout) { settings.extend(["--session-timeout", timeout]) }
-  scenarios.run(main, settings: settings, scene)
-}
 
 // ## Topics
 
@@ -162,20 +161,6 @@ test "whatever fails, confirmed records are kept, and none is saved without thos
 
 // ## Members
 
-// Starts a server whose topic t has two partitions. The first has two records, and the second one.
-fn with_records(scene: fn()) {
-  with_server(() => {
-    expect ask("producer", "CREATE t 2\nAPPEND t d 1\nAPPEND t d 2\nAPPEND t a 3")
-      == "OK\nOK 0 0\nOK 0 1\nOK 1 0"
-    scene()
-  })
-}
-
-// Joins the group g, on a connection that's named after the member.
-fn join(name: Str) { expect ask(name, "JOIN t g {name}").starts_with("OK ") }
-
-fn notices(name: Str) -> Text { ask(name, "POLL 0 0") }
-
 test "each group reads the whole history at its own pace" {
   with_records(() => {
     expect ask("fast", "JOIN t billing ann") == "OK 1 15000"
@@ -227,21 +212,6 @@ test "a poll that fills its megabyte gives the next partition its turn" {
   })
 }
 
-// Starts a long poll, and does something else a second later. Returns the poll's reply, which has
-// to come promptly.
-fn poll_during(name: Str, action: concurrent fn()) -> Text {
-  since = checkpoint()
-  (reply, _) = tasks.all(
-    () => ask_untimed(name, "POLL 9 9000"),
-    () => {
-      wait(1s)
-      action()
-    },
-  )
-  expect checkpoint().at - since.at < 2000
-  reply
-}
-
 test "a poll waits for a record or a notice, or until its time is up" {
   with_records(() => {
     join("ann")
@@ -281,15 +251,6 @@ test "a member that goes silent is dropped after the session timeout, and one th
     expect ask("bob", "POLL 0 9000") == "OK 0"
     wait(14s)
     expect notices("bob") == "OK 0"
-  })
-}
-
-// Starts a server whose session timeout is a second. Ann owns both of t's partitions, and knows it.
-fn with_short_timeout(scene: fn()) {
-  with_server(session_timeout: "1s", () => {
-    expect ask("ann", "CREATE t 2\nJOIN t g ann\nPOLL 0 0")
-      == "OK\nOK 1 1000\nOK 2\nASSIGN 0 1 0\nASSIGN 1 1 0"
-    scene()
   })
 }
 
@@ -643,15 +604,6 @@ test "groups of the same name on different topics are separate" {
   })
 }
 
-// Appends a fourth record, to partition 0, and has Ann commit all four. Returns that record's time.
-fn read_past_a_later_record() -> Text {
-  wait(1s)
-  expect ask("producer", "APPEND t d 4") == "OK 0 2"
-  join("ann")
-  expect ask("ann", "POLL 9 0\nCOMMIT 0 1 3\nCOMMIT 1 1 1").ends_with("\nOK\nOK")
-  time_of("admin", "t 0 2")
-}
-
 test "a rewind makes a running group read again from that time, and refuses earlier commits" {
   with_records(() => {
     time = read_past_a_later_record()
@@ -775,42 +727,6 @@ test "an operator sees each partition's size, in bytes of keys and values" {
     expect ask("later", "PARTITIONS t") == "OK 3\n0 0 0 0 - -\n1 0 2 4 - -\n2 0 1 6 - -"
     expect ask("later", "PARTITIONS no") == "ERR missing"
     expect ask_last("later", "PARTITIONS t 0") == "ERR bad"
-  })
-}
-
-// Returns the lines of the topic's PARTITIONS listing.
-fn partitions(topic: Str) -> Text {
-  ask("admin", "PARTITIONS {topic}").cut('\n').1 else panic("there's no such topic")
-}
-
-// The same, once removal has had the time that it's allowed.
-fn after_removal(topic: Str) -> Text {
-  wait(2s)
-  partitions(topic)
-}
-
-data Extent { start: Int, end: Int, bytes: Int }
-
-// Picks out the numbers in that listing, for each partition.
-fn extents(listing: Str) -> List<Extent> {
-  listing.lines().map(line => {
-    [some(first), some(end), some(bytes)] =
-      line.words().map(word => word.to_int())[1..4] else panic("not a partition: {line}")
-    Extent { start: first, end, bytes }
-  })
-}
-
-// `place` is the record's topic, partition and offset, as READ takes them.
-fn time_of(connection: Str, place: Str) -> Text {
-  ask(connection, "READ {place} 1").words().get(5) else panic("a record has a time")
-}
-
-// Appends the records 10 ms apart or more, and returns their times.
-fn append_timed(topic: Str, records: [Str]) -> List<Text> {
-  records.map(record => {
-    wait(10ms)
-    place = ask("producer", "APPEND {topic} {record}").trim_prefix("OK ")
-    time_of("producer", "{topic} {place}")
   })
 }
 
@@ -1034,28 +950,6 @@ test "a thousand topics each lose their old records in time" {
   })
 }
 
-// Makes all of t's records due, and takes the action at any time until the sweeper's next turn is
-// over. Half of the runs also append a record, which is due at once and may miss that turn.
-fn race_with_removal(action: concurrent fn() -> Text) -> Text {
-  set_disk_fault(:slow(50ms))
-  (_, reply) = simulate(
-    only: [],
-    () => tasks.all(
-      () => {
-        expect ask("limiter", "RETAIN t - 0") == "OK"
-        if Sim.below(2) == 0 { expect ask("producer", "APPEND t a 5").starts_with("OK") }
-      },
-      () => {
-        wait(Duration.from_ms(Sim.below(14) * 50))
-        action()
-      },
-    ),
-  )
-
-  wait(2s)
-  reply
-}
-
 test "a rewind that races with a removal either replays every record or is refused" {
   with_records(() => {
     _ = read_past_a_later_record()
@@ -1094,36 +988,6 @@ test "once the limits are lifted, nothing more goes, even if a removal was on it
     })
 
     expect ask("admin", "RETAIN t - -\nREAD t 0 0 0\nREAD t 1 0 0") == seen
-  })
-}
-
-// A data folder that was written by the last release without limits. Topic e has "k é" three times.
-// The first of f's two partitions has "d 1" and "d 22", and its group g has committed one of them.
-const before_limits = embed "../test/before_limits/"
-
-// The scene has to start the server.
-fn with_older_data(scene: fn()) {
-  paths = before_limits.map(((name, _)) => "data/{name}")
-  files = List.filled_by(paths.size, i => (paths[i][..], before_limits[i].1[..]))
-  scenarios.run(main, autostart: false, settings: scenes.arguments, files: files, scene)
-}
-
-test "an older release's data opens with no limits, and the right sizes" {
-  with_older_data(() => {
-    start([])
-    expect ask("admin", "RETAIN e\nPARTITIONS e") == "OK - -\nOK 1\n0 0 3 9 - -"
-    expect ask("admin", "RETAIN e - 3") == "OK"
-    expect after_removal("e") == "0 2 3 3 2027-01-06T08:08:43.921Z -"
-    expect ask("admin", "APPEND f d 333\nAPPEND f a 1") == "OK 0 2\nOK 1 0"
-
-    power_loss()
-    start([])
-    expect ask("later", "PARTITIONS f") == "OK 2\n0 0 3 9 - -\n1 0 1 2 - -"
-    expect ask("later", "LAG f g") == "OK 2\n0 1 3 2 -\n1 0 1 1 -"
-
-    close("admin")
-    expect ask("admin", "RETAIN f 86400000 -") == "OK"
-    expect after_removal("f") == "0 1 3 7 2027-01-06T08:08:43.944Z g\n1 0 1 2 - -"
   })
 }
 
@@ -1426,17 +1290,6 @@ test "whatever fails during a removal, it takes just what's due and passed, once
   })
 }
 
-test "whatever fails at the first start on older data, the sizes come out right" {
-  set_time_limit(120s)
-  with_older_data(() => {
-    simulate(() => start([]))
-    power_loss()
-    start([])
-    expect ask("admin", "PARTITIONS e\nPARTITIONS f")
-      == "OK 1\n0 0 3 9 - -\nOK 2\n0 0 2 5 - -\n1 0 0 0 - -"
-  })
-}
-
 fn is_confirmed(append: Str) -> Bool {
   reply = ask("producer", append)
   close("producer")
@@ -1484,10 +1337,6 @@ test "a damaged record that's due is left where it is, and the server goes on" {
     expect after_removal("t").starts_with("0 0 30 ")
       and since.was_logged("can't remove records yet")
   })
-}
-
-fn random_value(edit rng: random.Rng, size: Size) -> Text {
-  codec.base64(List.filled_by(size, _ => u8(rng.below(256)))).first_bytes(size)
 }
 
 // Restarts the server with one bit of that value changed on disk. Compression may have broken up

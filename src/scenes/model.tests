@@ -3,7 +3,7 @@
 import random
 import time
 import server/scenarios { close, move_clock, power_loss, start, wait }
-import ./scenes { ask }
+import ./client { ask }
 
 const partition_count = 3
 const topics: List<Text> = ["t", "u"]
