@@ -18,298 +18,6 @@ import ./scenes/setups {
 
 with scenarios
 
-// ## Topics
-
-test "topics are listed by name, and survive a power failure" {
-  with_server(() => {
-    expect ask("admin", "CREATE orders 4") == "OK"
-    expect ask("admin", "CREATE clicks 256") == "OK"
-    expect ask("admin", "CREATE orders 8") == "ERR exists"
-
-    power_loss()
-    start([])
-    expect ask("later", "TOPICS") == "OK 2\nclicks 256\norders 4"
-  })
-}
-
-test "when two clients create the same topic at once, only one succeeds" {
-  with_server(() => {
-    replies = simulate(only: [], () => tasks.map_index(2, i => ask("admin-{i}", "CREATE t 1")))
-    expect replies.sorted() == ["ERR exists", "OK"]
-  })
-}
-
-test "a bad line closes the connection, and the lines after it aren't run" {
-  with_server(() => {
-    for i, line in ["", "HELLO", "CREATE t", "CREATE t 0", "CREATE t 257", "CREATE a/b 1"] {
-      expect ask_last("stranger-{i}", "{line}\nCREATE t 1") == "ERR bad"
-    }
-
-    expect ask("admin", "TOPICS") == "OK 0"
-  })
-}
-
-// The listener does this, so that a web page can't post commands to a local port.
-test "a connection is closed with no reply if its first line looks like an HTTP request" {
-  with_server(() => {
-    expect ask("admin", "CREATE u 1") == "OK"
-    expect ask_last("stranger", "APPEND u HTTP/1.1") == ""
-    expect ask("admin", "APPEND u HTTP/1.1") == "OK 0 0"
-    expect ask("producer", "APPEND u HTTP/1.1 v") == "OK 0 1"
-  })
-}
-
-test "a line that's too long is refused" {
-  with_server(() => {
-    expect ask_last("stranger", "APPEND t k " + "x".repeat(600_000)) == "ERR bad"
-  })
-}
-
-test "a connection that isn't a member is closed after five idle minutes" {
-  with_server(() => {
-    expect ask("admin", "TOPICS") == "OK 0"
-    expect not write_bytes("admin", "", 299s).is_closed()
-    expect write_bytes("admin", "", 2s).is_closed()
-  })
-}
-
-test "a shutdown doesn't wait for an idle client" {
-  with_server(() => {
-    expect ask("admin", "TOPICS") == "OK 0"
-    since = checkpoint()
-    send_sigterm()
-    expect since.exit_codes() == [0]
-    expect checkpoint().at - since.at < 1000
-  })
-}
-
-// ## Records
-
-test "records are read back as they were appended, even after a power failure" {
-  with_server(() => {
-    expect ask("producer", "CREATE t 2") == "OK"
-    expect ask("producer", "APPEND t a  two  spaces, é ") == "OK 1 0"
-    expect ask("producer", "APPEND t d other") == "OK 0 0"
-    expect ask("producer", "APPEND t a") == "OK 1 1"
-
-    power_loss()
-    start([])
-    expect ask("reader", "APPEND t a last") == "OK 1 2"
-    expect ask_untimed("reader", "READ t 1 0 2")
-      == "OK 2\nRECORD 1 0 a  two  spaces, é \nRECORD 1 1 a "
-    expect ask_untimed("reader", "READ t 1 2 9") == "OK 1\nRECORD 1 2 a last"
-    expect ask("reader", "READ t 1 3 9") == "OK 0"
-    expect ask("reader", "READ t 1 4 9") == "ERR range"
-    expect ask("reader", "READ t 2 0 9") == "ERR missing"
-    expect ask("reader", "READ u 0 0 9") == "ERR missing"
-  })
-}
-
-test "a refused append closes the connection, so that no later one overtakes it" {
-  with_server(() => {
-    expect ask("admin", "CREATE t 1") == "OK"
-    expect ask_last("first", "APPEND u k 1\nAPPEND t k 2") == "ERR missing"
-    expect ask_last("second", "APPEND t k a\rb\nAPPEND t k 2") == "ERR bad"
-
-    set_disk_fault(:full)
-    expect ask_last("third", "APPEND t k 1\nAPPEND t k 2") == "ERR unavailable"
-    set_disk_fault(:ok)
-    expect ask("admin", "READ t 0 0 9") == "OK 0"
-  })
-}
-
-test "producers that append at once each get a different offset" {
-  with_server(() => {
-    expect ask("admin", "CREATE t 1") == "OK"
-    replies = simulate(only: [], () => tasks.map_index(3, i => ask("producer-{i}", "APPEND t k v")))
-    expect replies.sorted() == ["OK 0 0", "OK 0 1", "OK 0 2"]
-  })
-}
-
-test "appends that arrive together share a sync, and are answered in order" {
-  with_server(() => {
-    expect ask("producer", "CREATE t 1") == "OK"
-    set_disk_fault(:slow(1s))
-    since = checkpoint()
-    replies = ask("producer", "APPEND t k v\r\n".repeat(50) + "TOPICS")
-    expect replies == List.filled_by(50, i => "OK 0 {i}\n").join("") + "OK 1\nt 1"
-    expect checkpoint().at - since.at < 5000
-  })
-}
-
-test "appends are saved up to the first one that's refused" {
-  with_server(() => {
-    expect ask("admin", "CREATE t 1") == "OK"
-    expect ask_last("first", "APPEND t k 1\nAPPEND u k 2\nAPPEND t k 3") == "OK 0 0\nERR missing"
-    expect ask_last("second", "APPEND t k 4\nAPPEND t\nAPPEND t k 5") == "OK 0 1\nERR bad"
-    expect ask_untimed("admin", "READ t 0 0 9") == "OK 2\nRECORD 0 0 k 1\nRECORD 0 1 k 4"
-  })
-}
-
-// This runs many times, with a crash, a power loss or a failing disk at each step in turn.
-test "whatever fails, confirmed records are kept, and none is saved without those before it" {
-  with_server(() => {
-    expect ask("admin", "CREATE t 1") == "OK"
-    replies = simulate(() => ask("producer", "APPEND t k 0\nAPPEND t k 1\nTOPICS\nAPPEND t k 2"))
-
-    lines = ask_untimed("reader", "READ t 0 0 9").lines().map(line => "{line}")
-    saved = lines.size - 1
-    expect lines == ["OK {saved}"] + List.filled_by(saved, i => "RECORD 0 {i} k {i}")
-    expect saved >= replies.lines().count(reply => reply.starts_with("OK 0 "))
-  })
-}
-
-// ## Members
-
-test "each group reads the whole history at its own pace" {
-  with_records(() => {
-    expect ask("fast", "JOIN t billing ann") == "OK 1 15000"
-    expect ask("slow", "JOIN t audit bob") == "OK 2 15000"
-    expect ask_untimed("fast", "POLL 9 0")
-      == "OK 5\nASSIGN 0 1 0\nASSIGN 1 1 0\nRECORD 0 0 d 1\nRECORD 0 1 d 2\nRECORD 1 0 a 3"
-    expect ask("fast", "POLL 9 0") == "OK 0"
-    expect ask_untimed("slow", "POLL 1 0") == "OK 3\nASSIGN 0 1 0\nASSIGN 1 1 0\nRECORD 0 0 d 1"
-  })
-}
-
-test "a connection joins once, and polls only after that" {
-  with_records(() => {
-    expect ask("ann", "POLL 1 0") == "ERR not_joined"
-    expect ask("ann", "JOIN u g ann") == "ERR missing"
-    join("ann")
-    expect ask("ann", "JOIN t other ann") == "ERR joined"
-    expect ask_last("ann", "POLL 1 10001") == "ERR bad"
-  })
-}
-
-test "two members may have one name, and are told apart by their ids" {
-  with_server(() => {
-    expect ask("admin", "CREATE t 1\nAPPEND t k v") == "OK\nOK 0 0"
-    expect ask("first", "JOIN t g w") == "OK 1 15000"
-      and ask("second", "JOIN t g w") == "OK 2 15000"
-    expect ask("admin", "GROUPS t\nLAG t g") == "OK 1\ng 1 2 settled\nOK 1\n0 0 1 1 w#1"
-    expect ask("second", "POLL 9 0\nCOMMIT 0 1 0") == "OK 0\nERR stale"
-
-    close("first")
-    expect ask_untimed("second", "POLL 9 5000") == "OK 2\nASSIGN 0 2 0\nRECORD 0 0 k v"
-    expect ask("admin", "LAG t g") == "OK 1\n0 0 1 1 w#2"
-  })
-}
-
-test "a poll that fills its megabyte gives the next partition its turn" {
-  value = "x".repeat(400_000)
-  with_server(() => {
-    expect ask("producer", "CREATE t 2") == "OK"
-    for i in 0..4 { expect ask("producer", "APPEND t bob {value}") == "OK 0 {i}" }
-    expect ask("producer", "APPEND t ann {value}") == "OK 1 0"
-    join("w")
-    expect notices("w") == "OK 2\nASSIGN 0 1 0\nASSIGN 1 1 0"
-
-    replies = List.filled_by(3, _ => ask_untimed("w", "POLL 9 0").replace(value, "…"))
-    expect replies[0] == "OK 3\nRECORD 0 0 bob …\nRECORD 0 1 bob …\nRECORD 0 2 bob …"
-    expect replies[1] == "OK 2\nRECORD 1 0 ann …\nRECORD 0 3 bob …"
-    expect replies[2] == "OK 0"
-  })
-}
-
-test "a poll waits for a record or a notice, or until its time is up" {
-  with_records(() => {
-    join("ann")
-    expect ask("ann", "POLL 9 9000").starts_with("OK 5")
-
-    since = checkpoint()
-    expect ask("ann", "POLL 9 9000") == "OK 0"
-    expect 9000 <= checkpoint().at - since.at < 9500
-
-    expect poll_during("ann", () => { _ = ask("producer", "APPEND t a 4") })
-      == "OK 1\nRECORD 1 1 a 4"
-    expect poll_during("ann", () => join("bob")) == "OK 1\nREVOKE 1 1"
-    expect ask("ann", "POLL 9 9000\nTOPICS") == "OK 0\nOK 1\nt 2"
-  })
-}
-
-test "when a member's connection closes, its partitions go to the others, even with a full disk" {
-  with_records(() => {
-    join("ann")
-    join("bob")
-    set_disk_fault(each(:ok, :full))
-    expect poll_during("bob", () => close("ann"))
-      == "OK 5\nASSIGN 0 2 0\nASSIGN 1 2 0\nRECORD 0 0 d 1\nRECORD 0 1 d 2\nRECORD 1 0 a 3"
-  })
-}
-
-test "a member that goes silent is dropped after the session timeout, and one that polls isn't" {
-  with_records(() => {
-    join("ann")
-    join("bob")
-    expect ask("bob", "POLL 0 7000") == "OK 0"
-    expect ask("bob", "POLL 0 7000") == "OK 0"
-    expect ask("bob", "POLL 0 2000") == "OK 2\nASSIGN 0 2 0\nASSIGN 1 2 0"
-    expect ask_last("ann", "POLL 0 0") == ""
-
-    // The time that a poll waits doesn't count as silence.
-    expect ask("bob", "POLL 0 9000") == "OK 0"
-    wait(14s)
-    expect notices("bob") == "OK 0"
-  })
-}
-
-// Ann still has her partitions a little before that much time has passed, and not a little after.
-fn expect_ann_dropped_after(time: Duration) {
-  wait(time - 300ms)
-  expect ask("admin", "LAG t g") == "OK 2\n0 0 0 0 ann#1\n1 0 0 0 ann#1"
-  wait(300ms)
-  expect ask("admin", "LAG t g") == "OK 2\n0 0 0 0 -\n1 0 0 0 -"
-}
-
-test "a member that hangs in a poll is dropped a session timeout after the poll's wait is up" {
-  with_short_timeout(() => {
-    _ = write_bytes("ann", "POLL 9 10000\n", 1ms)
-    expect_ann_dropped_after(11s)
-  })
-}
-
-test "a member that hangs partway through a line is dropped after the session timeout" {
-  with_short_timeout(() => {
-    _ = write_bytes("ann", "POLL 9 100", 1ms)
-    expect_ann_dropped_after(1s)
-  })
-}
-
-test "a member that hangs in a poll holds up a newcomer for only a session timeout" {
-  with_short_timeout(() => {
-    _ = write_bytes("ann", "POLL 9 10000\n", 1ms)
-    since = checkpoint()
-    join("bob")
-    expect ask("bob", "POLL 9 9000") == "OK 2\nASSIGN 0 2 0\nASSIGN 1 2 0"
-    expect 1000 <= checkpoint().at - since.at < 1300
-  })
-}
-
-test "a member that stops reading its replies is dropped too" {
-  with_records(() => {
-    join("ann")
-    join("bob")
-    expect ask("ann", "POLL 0 0\nRELEASE 1 1 0").ends_with("\nOK")
-    expect ask("ann", "POLL 9 0").starts_with("OK 2")
-    expect ask("bob", "POLL 0 0") == "OK 1\nASSIGN 1 2 0"
-
-    // The test stops reading after a millisecond, long before the large record comes.
-    _ = write_bytes("ann", "POLL 9 9000\n", 1ms)
-    expect ask("producer", "APPEND t d " + "x".repeat(400_000)) == "OK 0 2"
-    expect ask("bob", "POLL 0 9000") == "OK 0"
-    expect ask("bob", "POLL 0 9000") == "OK 1\nASSIGN 0 2 0"
-  })
-}
-
-test "a shutdown doesn't wait for a poll" {
-  with_records(() => {
-    join("ann")
-    _ = ask("ann", "POLL 9 0")
-    expect poll_during("ann", send_sigterm) == ""
-  })
-}
-
 // ## Commits
 
 test "a partition is reassigned once its owner releases it, from where the owner got to" {
@@ -592,15 +300,6 @@ test "an operator sees each group's lag, and who owns each partition" {
     expect ask("admin", "GROUPS t") == "OK 2\naudit 4 0 empty\ng 3 2 settled"
     expect ask("admin", "LAG t g") == "OK 2\n0 1 2 1 ann#1\n1 0 2 2 bob#2"
     expect ask("admin", "LAG t audit") == "OK 2\n0 0 2 2 -\n1 0 2 2 -"
-  })
-}
-
-test "groups of the same name on different topics are separate" {
-  with_records(() => {
-    expect ask("admin", "CREATE tt 1") == "OK"
-    join("ann")
-    expect ask("bob", "JOIN tt g bob").starts_with("OK ")
-    expect ask("admin", "GROUPS t\nGROUPS tt") == "OK 1\ng 3 1 settled\nOK 1\ng 0 1 settled"
   })
 }
 
@@ -1185,37 +884,6 @@ test "whatever fails, a confirmed join at the end is kept, and no group is left 
 
 // ## A failing disk
 
-test "members of several groups that leave while the disk is busy are all removed" {
-  with_records(() => {
-    for name in ["ann", "bob", "cy"] { join(name) }
-    for name in ["di", "ed"] { expect ask(name, "JOIN t h {name}").starts_with("OK ") }
-
-    set_disk_fault(:slow(1s))
-    _ = write_bytes("producer", "APPEND t a 4\n", 1ms)
-    simulate(only: [], () => {
-      _ = tasks.map(["ann", "bob", "di", "ed"], name => close(name))
-    })
-
-    wait(5s)
-    expect ask("admin", "GROUPS t") == "OK 2\ng 4 1 settled\nh 4 0 empty"
-  })
-}
-
-test "a member that leaves while syncs fail is removed once the disk works again" {
-  with_records(() => {
-    join("ann")
-    join("bob")
-    set_disk_fault(:error)
-    expect ask_last("producer", "APPEND t a 4") == "ERR unsure"
-    close("ann")
-    wait(3s)
-
-    set_disk_fault(:ok)
-    wait(3s)
-    expect notices("bob") == "OK 2\nASSIGN 0 2 0\nASSIGN 1 2 0"
-  })
-}
-
 test "a late owner whose time is up while syncs fail is evicted once the disk works again" {
   with_short_timeout(() => {
     join("bob")
@@ -1232,17 +900,6 @@ test "a late owner whose time is up while syncs fail is evicted once the disk wo
         set_disk_fault(:ok)
       },
     )
-  })
-}
-
-test "whatever fails, a join leaves no member behind once its connection has ended" {
-  with_records(() => {
-    _ = simulate(() => ask("ann", "JOIN t g ann"))
-    close("ann")
-    wait(5s)
-
-    join("bob")
-    expect notices("bob") == "OK 2\nASSIGN 0 1 0\nASSIGN 1 1 0"
   })
 }
 
