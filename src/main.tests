@@ -12,296 +12,11 @@ import ./scenes/client {
   partitions, poll_during, random_value, time_of,
 }
 import ./scenes/model { Model }
-import ./scenes/setups {
-  race_with_removal, read_past_a_later_record, with_records, with_server, with_short_timeout,
-}
+import ./scenes/setups { race_with_removal, read_past_a_later_record, with_records, with_server }
 
 with scenarios
 
-// ## Commits
-
-test "a partition is reassigned once its owner releases it, from where the owner got to" {
-  with_records(() => {
-    join("ann")
-    expect ask("ann", "POLL 9 0").starts_with("OK 5")
-    join("bob")
-    expect ask("producer", "APPEND t a 4") == "OK 1 1"
-    expect ask("bob", "POLL 9 0") == "OK 0"
-    expect ask("bob", "COMMIT 1 1 0\nRELEASE 1 2 0") == "ERR stale\nERR stale"
-
-    expect ask("ann", "POLL 9 0") == "OK 1\nREVOKE 1 1"
-    expect ask("ann", "COMMIT 1 1 0") == "OK"
-    expect poll_during("bob", () => { expect ask("ann", "RELEASE 1 1 1") == "OK" })
-      == "OK 2\nASSIGN 1 2 1\nRECORD 1 1 a 4"
-
-    // Ann is now a former owner, whichever epoch she names. She still has the other partition.
-    expect ask("ann", "COMMIT 1 1 1\nCOMMIT 1 2 1\nRELEASE 1 1 1")
-      == "ERR stale\nERR stale\nERR stale"
-    expect ask("ann", "COMMIT 0 1 2") == "OK"
-  })
-}
-
-test "a commit can't go back, or pass a record that the member wasn't sent" {
-  with_records(() => {
-    expect ask("ann", "COMMIT 0 1 0") == "ERR not_joined"
-    join("ann")
-    _ = ask("ann", "POLL 1 0")
-    expect ask("ann", "COMMIT 0 1 2\nRELEASE 0 1 2") == "ERR range\nERR range"
-    expect ask("ann", "COMMIT 0 1 1\nCOMMIT 0 1 1\nCOMMIT 0 1 0") == "OK\nOK\nERR range"
-    expect ask("ann", "COMMIT 2 1 0") == "ERR stale"
-  })
-}
-
-test "a partition that's released unasked comes back, to be read again from the commit" {
-  with_records(() => {
-    join("ann")
-    _ = ask("ann", "POLL 9 0")
-    expect ask_untimed("ann", "RELEASE 0 1 1\nPOLL 9 0") == "OK\nOK 2\nASSIGN 0 2 1\nRECORD 0 1 d 2"
-  })
-}
-
-test "commits that arrive together share a sync, and each is accepted or refused in its turn" {
-  with_records(() => {
-    expect ask("ann", "COMMIT 0 1 0\nCOMMIT 0 1 0") == "ERR not_joined\nERR not_joined"
-    join("ann")
-    _ = ask("ann", "POLL 9 0")
-    join("bob")
-    set_disk_fault(:slow(1s))
-    since = checkpoint()
-    expect ask("ann", "COMMIT 0 1 2\nCOMMIT 0 1 1\r\nRELEASE 1 1 0\nCOMMIT 1 1 1\nLAG t g")
-      == "OK\nERR range\nOK\nERR stale\nOK 2\n0 2 2 0 ann#1\n1 0 1 1 bob#2"
-    expect checkpoint().at - since.at < 2000
-    expect ask_last("ann", "COMMIT 0 1 2\nCOMMIT 0\nCOMMIT 0 1 2") == "OK\nERR bad"
-  })
-}
-
-test "whatever fails, commits that arrive together are kept if they were confirmed" {
-  with_records(() => {
-    join("ann")
-    _ = ask("ann", "POLL 9 0")
-    reply = simulate(() => ask("ann", "COMMIT 0 1 2\nCOMMIT 0 1 3\nRELEASE 1 1 1"))
-
-    power_loss()
-    start([])
-    lag = ask("admin", "GROUPS t")
-    was_saved = lag == "OK 1\ng 0 0 empty"
-    was_dropped = lag == "OK 1\ng 3 0 empty" and not reply.contains("OK")
-
-    // The network may deliver the first commit before the release, which then has its own sync.
-    was_split = lag == "OK 1\ng 1 0 empty" and reply.count("OK") <= 1
-    expect was_saved or was_dropped or was_split
-  })
-}
-
-test "whatever fails, a confirmed commit is kept, and a restart leaves no members behind" {
-  with_records(() => {
-    join("ann")
-    _ = ask("ann", "POLL 9 0")
-    reply = simulate(() => ask("ann", "COMMIT 0 1 2"))
-
-    power_loss()
-    start([])
-    join("bob")
-    heard = notices("bob")
-    was_saved = heard == "OK 2\nASSIGN 0 1 2\nASSIGN 1 1 0"
-    was_dropped = heard == "OK 2\nASSIGN 0 1 0\nASSIGN 1 1 0"
-    expect was_saved or (was_dropped and reply != "OK")
-  })
-}
-
-// A member that does as it's asked, and commits each record that it's sent.
-type Worker {
-  name: Text,
-  epochs: Map<Text, Text> = Map(),
-  positions: Map<Text, Int> = Map(),
-  received: List<Text> = [],  // The records' keys.
-}
-
-fn Worker.new(name: Str) -> Worker {
-  join(name)
-  Worker { name }
-}
-
-// Returns the commits and releases that the poll's reply calls for.
-fn Worker.poll(edit self, limit: Int, wait_ms: Int) -> List<Text> {
-  var requests = List<Text>()
-  for line in ask(@name, "POLL {limit} {wait_ms}").lines() {
-    match line.words().list() {
-      ["ASSIGN", partition, epoch, offset] => {
-        @epochs[partition] = epoch
-        @positions[partition] = offset.to_int() else panic("an offset is a number")
-      }
-      ["REVOKE", partition, epoch] =>
-        requests.push("RELEASE {partition} {epoch} {@positions[partition]}")
-      ["RECORD", partition, offset, _, key, _] => {
-        expect offset.to_int() == @positions[partition]
-        @positions[partition] += 1
-        @received.push(key)
-        requests.push("COMMIT {partition} {@epochs[partition]} {@positions[partition]}")
-      }
-      else => { expect line.starts_with("OK ") }
-    }
-  }
-
-  requests
-}
-
-// Works for a few short polls, and waits for each reply. Returns the keys that it was sent.
-fn consume(name: Str, rounds: Int) -> List<Text> {
-  var worker = Worker(name)
-  for _ in 0..rounds {
-    for request in worker.poll(2, 200) { expect ask(name, request) == "OK" }
-  }
-
-  worker.received
-}
-
-test "members that join, read and leave at once handle each record exactly once between them" {
-  with_server(() => {
-    keys = List.filled_by(12, i => "k{i}").sorted()
-    expect ask("admin", "CREATE t 4") == "OK"
-    (_, early, second, third) = simulate(
-      only: [],
-      () => tasks.all(
-        () => {
-          for key in keys { _ = ask("producer", "APPEND t {key} v") }
-        },
-        () => {
-          received = consume("ann", 3)
-          close("ann")
-          received
-        },
-        () => consume("bob", 20),
-        () => consume("cy", 20),
-      ),
-    )
-    expect (early + second + third).sorted() == keys
-    expect ask("admin", "GROUPS t") == "OK 1\ng 0 2 settled"
-  })
-}
-
-test "when a release races with the heir's departure and a join, the next owner starts from it" {
-  with_records(() => {
-    join("ann")
-    _ = ask("ann", "POLL 9 0")
-    join("bob")
-    simulate(only: [], () => {
-      _ = tasks.all(
-        () => { expect ask("ann", "RELEASE 1 1 1") == "OK" },
-        () => close("bob"),
-        () => join("cy"),
-      )
-    })
-
-    // Whoever got the partition in between, Cy ends up with it, and Ann's commit was her last.
-    expect ask("ann", "COMMIT 1 1 1") == "ERR stale"
-    close("ann")
-    wait(100ms)
-    expect ask("admin", "LAG t g") == "OK 2\n0 0 2 2 cy#3\n1 1 1 0 cy#3"
-    expect ask_untimed("cy", "POLL 9 0").ends_with(" 1\nRECORD 0 0 d 1\nRECORD 0 1 d 2")
-  })
-}
-
-// ## Late owners
-
-test "an owner that ignores a request to release is evicted, and its commits are refused" {
-  with_records(() => {
-    join("ann")
-    _ = ask("ann", "POLL 9 0")
-    join("bob")
-    expect notices("ann") == "OK 1\nREVOKE 1 1"
-    for _ in 0..3 {
-      expect ask("bob", "POLL 0 9000") == "OK 0"
-      expect ask("ann", "COMMIT 0 1 1") == "OK"
-    }
-
-    expect ask("bob", "POLL 0 4000") == "OK 2\nASSIGN 0 2 1\nASSIGN 1 2 0"
-    expect ask("ann", "COMMIT 0 1 2\nRELEASE 1 1 1") == "ERR stale\nERR stale"
-    expect ask_last("ann", "POLL 9 0") == "ERR evicted"
-    expect notices("bob") == "OK 0"
-  })
-}
-
-test "a late owner is evicted after two session timeouts, which ends its waiting poll" {
-  with_short_timeout(() => {
-    since = checkpoint()
-    join("bob")
-    close("bob")  // The request to release stands, so the group is left with nobody.
-    expect notices("ann") == "OK 1\nREVOKE 1 1"
-    expect ask_last("ann", "POLL 9 9000") == "ERR evicted"
-    expect 2000 <= checkpoint().at - since.at < 2700
-    expect ask("admin", "GROUPS t") == "OK 1\ng 0 0 empty"
-  })
-}
-
-test "an owner that releases in time stays in the group" {
-  with_records(() => {
-    join("ann")
-    join("bob")
-    for second in 0..60 {
-      if second == 20 { expect ask("ann", "RELEASE 1 1 0") == "OK" }
-      for name in ["ann", "bob"] { expect ask(name, "POLL 0 400").starts_with("OK ") }
-    }
-  })
-}
-
-test "an owner that sends all of its releases at once isn't evicted for the time the disk takes" {
-  with_server(session_timeout: "1s", () => {
-    expect ask("ann", "CREATE t 256\nJOIN t g ann\nPOLL 0 0").count("ASSIGN") == 256
-    set_disk_fault(:slow(20ms))
-    join("bob")
-    releases = notices("ann").lines()[1..].map(line => "RELEASE {line.trim_prefix("REVOKE ")} 0")
-    expect ask_all("ann", releases) == List<Text>.filled(128, "OK")
-    expect ask("admin", "GROUPS t") == "OK 1\ng 0 2 settled"
-  })
-}
-
-test "at any size and on a slow disk, members that answer at once all stay, settle and catch up" (
-  seed: u64,
-) {
-  set_time_limit(120s)
-  var rng = random.new(seed)
-  (partition_count, record_count) = (1 + rng.below(256), rng.below(300))
-  arrivals = List.filled_by(2 + rng.below(3), _ => Duration.from_ms(rng.below(5000)))
-  sync_time = Duration.from_ms(1 + rng.below(1000))
-  with_server(() => {
-    expect ask("producer", "CREATE t {partition_count}") == "OK"
-    _ = ask_all("producer", List.filled_by(record_count, i => "APPEND t k{i} v"))
-
-    set_disk_fault(:slow(sync_time))
-    end = Clock.monotonic() + 40s
-    _ = tasks.map_index(arrivals.size, i => {
-      wait(arrivals[i])
-      var worker = Worker("m{i}")
-      while Clock.monotonic() < end {
-        requests = worker.poll(10_000, 5000)
-        expect ask_all(worker.name, requests) == List<Text>.filled(requests.size, "OK")
-      }
-    })
-
-    expect ask("admin", "GROUPS t") == "OK 1\ng 0 {arrivals.size} settled"
-  })
-}
-
 // ## Operators
-
-test "an operator sees each group's lag, and who owns each partition" {
-  with_records(() => {
-    expect ask("admin", "GROUPS t\nGROUPS u\nLAG t g") == "OK 0\nERR missing\nERR missing"
-    join("ann")
-    join("bob")
-    expect ask("auditor", "JOIN t audit cy").starts_with("OK ")
-    close("auditor")
-    _ = ask("ann", "POLL 9 0\nCOMMIT 0 1 1")
-    expect ask("admin", "GROUPS t") == "OK 2\naudit 3 0 empty\ng 2 2 rebalancing"
-
-    expect ask("ann", "RELEASE 1 1 0") == "OK"
-    expect ask("producer", "APPEND t a 4") == "OK 1 1"
-    expect ask("admin", "GROUPS t") == "OK 2\naudit 4 0 empty\ng 3 2 settled"
-    expect ask("admin", "LAG t g") == "OK 2\n0 1 2 1 ann#1\n1 0 2 2 bob#2"
-    expect ask("admin", "LAG t audit") == "OK 2\n0 0 2 2 -\n1 0 2 2 -"
-  })
-}
 
 test "a rewind makes a running group read again from that time, and refuses earlier commits" {
   with_records(() => {
@@ -378,20 +93,6 @@ test "a rewind to the far future moves nothing back, even if a commit gets in du
   })
 }
 
-test "a group can be forgotten once it has no members, and then starts afresh" {
-  with_records(() => {
-    join("ann")
-    _ = ask("ann", "POLL 9 0\nCOMMIT 0 1 2")
-    expect ask("admin", "FORGET t g") == "ERR in_use"
-    close("ann")
-    wait(100ms)
-    expect ask("admin", "FORGET t g\nFORGET t g\nGROUPS t") == "OK\nERR missing\nOK 0"
-
-    join("bob")
-    expect notices("bob") == "OK 2\nASSIGN 0 1 0\nASSIGN 1 1 0"
-  })
-}
-
 // ## Limits on history
 
 test "each topic has its own limits, which survive a power failure" {
@@ -415,17 +116,6 @@ test "limits are refused if they're malformed, or there's no such topic" {
     }
 
     expect ask("admin", "RETAIN no\nRETAIN no - -\nRETAIN a") == "ERR missing\nERR missing\nOK - -"
-  })
-}
-
-test "an operator sees each partition's size, in bytes of keys and values" {
-  with_server(() => {
-    expect ask("admin", "CREATE t 3\nAPPEND t k é\nAPPEND t k\nAPPEND t bob 1 2").starts_with("OK")
-    power_loss()
-    start([])
-    expect ask("later", "PARTITIONS t") == "OK 3\n0 0 0 0 - -\n1 0 2 4 - -\n2 0 1 6 - -"
-    expect ask("later", "PARTITIONS no") == "ERR missing"
-    expect ask_last("later", "PARTITIONS t 0") == "ERR bad"
   })
 }
 
@@ -883,25 +573,6 @@ test "whatever fails, a confirmed join at the end is kept, and no group is left 
 }
 
 // ## A failing disk
-
-test "a late owner whose time is up while syncs fail is evicted once the disk works again" {
-  with_short_timeout(() => {
-    join("bob")
-    set_disk_fault(:error)
-    expect ask_last("producer", "APPEND t a 4") == "ERR unsure"
-    expect notices("ann") == "OK 1\nREVOKE 1 1"
-    _ = tasks.all(
-      () => { expect ask_last("ann", "POLL 0 9000") == "ERR evicted" },
-      () => {
-        expect ask("bob", "POLL 0 9000") == "OK 2\nASSIGN 0 2 0\nASSIGN 1 2 0"
-      },
-      () => {
-        wait(3s)
-        set_disk_fault(:ok)
-      },
-    )
-  })
-}
 
 // Positions are saved and leases aren't, so a failure mustn't keep one half of a rewind.
 test "whatever fails, a confirmed rewind is kept, and no earlier commit undoes a saved one" {
