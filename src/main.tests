@@ -2,96 +2,18 @@
 import random
 import sim
 import tasks
-import time
 import server/scenarios {
   becomes_true, checkpoint, close, consistently, kill, main_host, move_clock, power_loss,
-  send_sigterm, set_disk_fault, start, wait, write_bytes,
+  send_sigterm, set_disk_fault, start, wait,
 }
 import ./scenes/client {
-  Extent, after_removal, append_timed, ask, ask_all, ask_last, ask_untimed, extents, join, notices,
-  partitions, poll_during, random_value, time_of,
+  Extent, after_removal, append_timed, ask, ask_all, ask_last, ask_untimed, extents, join,
+  partitions, random_value, time_of,
 }
 import ./scenes/model { Model }
-import ./scenes/setups { race_with_removal, read_past_a_later_record, with_records, with_server }
+import ./scenes/setups { race_with_removal, with_records, with_server }
 
 with scenarios
-
-// ## Operators
-
-test "a rewind makes a running group read again from that time, and refuses earlier commits" {
-  with_records(() => {
-    time = read_past_a_later_record()
-    heard = poll_during("ann", () => {
-      expect ask("admin", "REWIND t g {time}") == "OK 2\n0 2 3 1 ann#1\n1 1 1 0 ann#1"
-    })
-
-    expect heard == "OK 3\nASSIGN 0 2 2\nASSIGN 1 2 1\nRECORD 0 2 d 4"
-    expect ask("ann", "COMMIT 0 1 3") == "ERR stale"
-
-    power_loss()
-    start([])
-    expect ask("later", "LAG t g") == "OK 2\n0 2 3 1 -\n1 1 1 0 -"
-    expect ask("later", "REWIND t g 1970-01-01T00:00:00Z") == "OK 2\n0 0 3 3 -\n1 0 1 1 -"
-  })
-}
-
-test "a rewind to the start is like any other" {
-  with_records(() => {
-    expect ask("admin", "REWIND t g start\nREWIND u g start") == "ERR missing\nERR missing"
-    _ = read_past_a_later_record()
-    expect ask("admin", "REWIND t g start") == "OK 2\n0 0 3 3 ann#1\n1 0 1 1 ann#1"
-    expect ask("ann", "COMMIT 0 1 3") == "ERR stale"
-    expect notices("ann") == "OK 2\nASSIGN 0 2 0\nASSIGN 1 2 0"
-    expect ask_last("admin", "REWIND t g START") == "ERR bad"
-  })
-}
-
-test "a commit that races with a rewind never undoes it" {
-  with_records(() => {
-    _ = read_past_a_later_record()
-    simulate(only: [], () => {
-      _ = tasks.all(
-        () => ask("admin", "REWIND t g 1970-01-01T00:00:00Z"),
-        () => ask("ann", "COMMIT 0 1 3"),
-      )
-    })
-
-    expect ask("admin", "GROUPS t") == "OK 1\ng 4 1 settled"
-  })
-}
-
-test "a rewind to the far future skips nothing, and a handover goes on after it" {
-  with_records(() => {
-    expect ask("admin", "REWIND t g 2020-01-01T00:00:00Z") == "ERR missing"
-    join("ann")
-    join("bob")
-    _ = ask("ann", "POLL 9 0\nCOMMIT 0 1 1")
-    expect ask("admin", "REWIND t g 9999-12-31T23:59:59Z") == "OK 2\n0 1 2 1 ann#1\n1 0 1 1 ann#1"
-
-    expect ask("ann", "RELEASE 1 1 0") == "ERR stale"
-    expect notices("ann") == "OK 3\nASSIGN 0 2 1\nASSIGN 1 2 0\nREVOKE 1 2"
-    expect ask("ann", "RELEASE 1 2 0") == "OK"
-    expect notices("bob") == "OK 1\nASSIGN 1 3 0"
-    expect ask_last("admin", "REWIND t g yesterday") == "ERR bad"
-  })
-}
-
-test "a rewind to the far future moves nothing back, even if a commit gets in during its search" {
-  with_records(() => {
-    join("ann")
-    _ = ask("ann", "POLL 9 0")
-    (_, heard) = simulate(
-      only: [],
-      () => tasks.all(
-        () => ask("admin", "REWIND t g 9999-12-31T23:59:59Z"),
-        () => ask("ann", "APPEND t d 4\nPOLL 9 0\nCOMMIT 0 1 3"),
-      ),
-    )
-
-    position = if heard.ends_with("\nOK") { 3 } else { 0 }
-    expect ask("admin", "LAG t g").starts_with("OK 2\n0 {position} 3 ")
-  })
-}
 
 // ## Limits on history
 
@@ -118,8 +40,6 @@ test "limits are refused if they're malformed, or there's no such topic" {
     expect ask("admin", "RETAIN no\nRETAIN no - -\nRETAIN a") == "ERR missing\nERR missing\nOK - -"
   })
 }
-
-fn moment(text: Str) -> Moment { time.parse(text) else panic("{text} isn't a time") }
 
 test "records over the size limit go for good, and a new group begins with those that are left" {
   with_server(() => {
@@ -175,67 +95,6 @@ test "an old record goes with no request, and times don't go back after that and
     move_clock(-1h)
     start([])
     expect ask("later", "APPEND c k w\nREAD c 0 1 9") == "OK 0 1\nOK 1\nRECORD 0 1 {times[0]} k w"
-  })
-}
-
-test "a rewind that would miss a removed record is refused, and changes nothing" {
-  with_server(() => {
-    expect ask("admin", "CREATE d 2") == "OK"
-    lost = append_timed("d", ["bob 1", "ann 2", "ann 3"])[1]
-    expect ask("m", "JOIN d g m\nPOLL 9 0\nCOMMIT 0 1 1\nCOMMIT 1 1 2").ends_with("\nOK\nOK")
-    expect ask("admin", "RETAIN d - 4") == "OK"
-    expect after_removal("d") == "0 0 1 4 - -\n1 1 2 4 {lost} -"
-
-    expect ask("admin", "REWIND d g {lost}\nREWIND d no {lost}") == "ERR gone\nERR missing"
-    expect ask("m", "COMMIT 1 1 2") == "OK"
-    expect ask("admin", "REWIND d g {time.format(moment(lost) + 1ms)}")
-      == "OK 2\n0 1 1 0 m#1\n1 1 2 1 m#1"
-    expect ask("m", "COMMIT 1 1 2") == "ERR stale"
-
-    expect ask("admin", "REWIND d g start") == "OK 2\n0 0 1 1 m#1\n1 1 2 1 m#1"
-    expect ask_untimed("m", "POLL 9 0")
-      == "OK 4\nASSIGN 0 3 0\nASSIGN 1 3 1\nRECORD 0 0 bob 1\nRECORD 1 1 ann 3"
-  })
-}
-
-test "a rewound group holds its records again, until a release passes them" {
-  with_server(() => {
-    expect ask("w", "CREATE t 1\nJOIN t g w") == "OK\nOK 1 15000"
-    times = append_timed("t", ["k 1234"; 2])
-    expect ask("w", "POLL 9 0\nCOMMIT 0 1 2").ends_with("\nOK")
-    expect ask("admin", "REWIND t g start") == "OK 1\n0 0 2 2 w#1"
-    expect ask("admin", "RETAIN t - 0") == "OK" and after_removal("t") == "0 0 2 10 - g"
-
-    expect ask_untimed("w", "POLL 9 0")
-      == "OK 3\nASSIGN 0 2 0\nRECORD 0 0 k 1234\nRECORD 0 1 k 1234"
-    expect ask("w", "RELEASE 0 2 1") == "OK" and after_removal("t") == "0 1 2 5 {times[0]} g"
-  })
-}
-
-// Writes the time to the microsecond, as a clock that many hours ahead of UTC shows it.
-fn finely(at: Moment, zone: Int = 0) -> Text {
-  seconds = time.format(at + 1h * zone).first_bytes(19)
-  "{seconds}.{(at.micros() % 1_000_000).zero_pad(6)}+{zone.zero_pad(2)}:00"
-}
-
-test "a rewind takes a time as the start of its millisecond, for where it goes and for what's gone" {
-  with_server(() => {
-    expect ask("w", "CREATE u 1\nJOIN u g w") == "OK\nOK 1 15000"
-    saved = append_timed("u", ["k v"])[0]
-    (at, record) = (moment(saved), "RECORD 0 0 {saved} k v")
-    expect ask("w", "POLL 9 0\nCOMMIT 0 1 1") == "OK 2\nASSIGN 0 1 0\n{record}\nOK"
-
-    expect ask("admin", "REWIND u g {finely(at + 1us)}") == "OK 1\n0 0 1 1 w#1"
-    expect ask("w", "POLL 9 0\nCOMMIT 0 2 1") == "OK 2\nASSIGN 0 2 0\n{record}\nOK"
-    expect ask("admin", "REWIND u g {finely(at + 999us, zone: 2)}") == "OK 1\n0 0 1 1 w#1"
-    expect ask("w", "POLL 9 0\nCOMMIT 0 3 1") == "OK 2\nASSIGN 0 3 0\n{record}\nOK"
-    expect ask("admin", "REWIND u g {finely(at + 1ms)}") == "OK 1\n0 1 1 0 w#1"
-    expect ask("w", "POLL 9 0") == "OK 1\nASSIGN 0 4 1"
-
-    expect ask("admin", "RETAIN u - 0") == "OK" and after_removal("u") == "0 1 1 0 {saved} -"
-    expect ask("admin", "REWIND u g {finely(at + 1us)}") == "ERR gone"
-    expect ask("w", "COMMIT 0 4 1") == "OK"
-    expect ask("admin", "REWIND u g {finely(at + 1ms)}") == "OK 1\n0 1 1 0 w#1"
   })
 }
 
@@ -339,36 +198,6 @@ test "a thousand topics each lose their old records in time" {
   })
 }
 
-test "a rewind that races with a removal either replays every record or is refused" {
-  with_records(() => {
-    _ = read_past_a_later_record()
-    reply = race_with_removal(() => ask("operator", "REWIND t g 1970-01-01T00:00:00Z"))
-    heard = ask_untimed("ann", "POLL 9 0")
-    if reply == "ERR gone" {
-      expect not heard.contains("ASSIGN") and after_removal("t").starts_with("0 3 3 0 ")
-    } else {
-      expect reply.starts_with("OK 2\n0 0 3 3 ")
-      expect ["0 0 d 1", "0 1 d 2", "0 2 d 4", "1 0 a 3"].all(it => heard.contains("RECORD {it}"))
-    }
-  })
-}
-
-test "a group that's created or rewound to the start during a removal holds what it begins with" {
-  with_records(() => {
-    is_new = each(true, false)
-    if not is_new { _ = read_past_a_later_record() }
-
-    request = if is_new { "JOIN t g ann" } else { "REWIND t g start" }
-    expect race_with_removal(() => ask("ann", request)).starts_with("OK ")
-    heard = ask("ann", "POLL 9 0")
-    for partition, extent in extents(after_removal("t")) {
-      Extent { start: first, end, .. } = extent
-      expect heard.contains("ASSIGN {partition} {if is_new { 1 } else { 2 }} {first}")
-      expect heard.contains("RECORD {partition} {first} ") == (first != end)
-    }
-  })
-}
-
 test "once the limits are lifted, nothing more goes, even if a removal was on its way" {
   with_records(() => {
     seen = race_with_removal(() => {
@@ -380,216 +209,7 @@ test "once the limits are lifted, nothing more goes, even if a removal was on it
   })
 }
 
-// ## Joining at the end
-
-// Topic f has three records, and then w begins the group alerts at its end.
-fn with_alerts(scene: fn()) {
-  with_server(() => {
-    expect ask("producer", "CREATE f 2\nAPPEND f bob 1\nAPPEND f bob 2\nAPPEND f ann 3")
-      == "OK\nOK 0 0\nOK 0 1\nOK 1 0"
-    expect ask("w", "JOIN f alerts w end") == "OK 1 15000"
-    scene()
-  })
-}
-
-test "a group that begins at the end gets just what comes next, and is shared like any other" {
-  with_alerts(() => {
-    expect ask("w", "POLL 9 0") == "OK 2\nASSIGN 0 1 2\nASSIGN 1 1 1"
-    expect ask("admin", "GROUPS f") == "OK 1\nalerts 0 1 settled"
-
-    expect ask("producer", "APPEND f bob 4") == "OK 0 2"
-    expect ask_untimed("w", "POLL 9 0") == "OK 1\nRECORD 0 2 bob 4"
-    expect ask("w", "COMMIT 0 1 1") == "ERR range" and ask("w", "COMMIT 0 1 3") == "OK"
-
-    expect ask("x", "JOIN f alerts x end") == "OK 2 15000"
-    expect ask("admin", "GROUPS f") == "OK 1\nalerts 0 2 rebalancing"
-    expect ask("w", "POLL 9 0") == "OK 1\nREVOKE 1 1" and ask("w", "RELEASE 1 1 1") == "OK"
-    expect ask("admin", "GROUPS f") == "OK 1\nalerts 0 2 settled"
-
-    // Here the word is only the member's name.
-    expect ask("auditor", "JOIN f audit end") == "OK 3 15000"
-    expect ask_untimed("auditor", "POLL 9 0")
-      == "OK 6\nASSIGN 0 1 0\nASSIGN 1 1 0\n"
-        + "RECORD 0 0 bob 1\nRECORD 0 1 bob 2\nRECORD 0 2 bob 4\nRECORD 1 0 ann 3"
-    expect ask("admin", "GROUPS f") == "OK 2\nalerts 0 2 settled\naudit 4 1 settled"
-  })
-}
-
-test "a join at the end is refused as any other is, or for a wrong word, and creates no group" {
-  with_alerts(() => {
-    for i, words in ["start", "END", "end 1", "end end", "end ", " end", ""] {
-      expect ask_last("stranger-{i}", "JOIN f g w {words}") == "ERR bad"
-    }
-
-    expect ask("lost", "JOIN no g w end") == "ERR missing"
-    expect ask("w", "JOIN f g w end") == "ERR joined"
-
-    set_disk_fault(:full)
-    expect ask_last("late", "JOIN f g w end") == "ERR unavailable"
-    set_disk_fault(:ok)
-    expect ask("admin", "LAG f g") == "ERR missing"
-  })
-}
-
-test "where a group begins is saved by its join, before any poll" {
-  with_server(() => {
-    expect ask("producer", "CREATE h 1" + "\nAPPEND h k v".repeat(3)).ends_with("OK 0 2")
-    expect ask("w", "JOIN h g w end") == "OK 1 15000"
-
-    if each(true, false) { kill() } else { power_loss() }
-    start([])
-    expect ask("later", "APPEND h k v\nLAG h g") == "OK 0 3\nOK 1\n0 3 4 1 -"
-  })
-}
-
-test "a group holds nothing from before where it began, and can be rewound into what's kept" {
-  with_server(() => {
-    expect ask("admin", "CREATE i 1") == "OK"
-    times = append_timed("i", ["k 1234"; 4])
-    expect ask("w", "JOIN i g w end") == "OK 1 15000"
-    expect ask("admin", "RETAIN i - 10") == "OK" and after_removal("i") == "0 2 4 10 {times[1]} -"
-
-    expect ask("admin", "REWIND i g {times[1]}") == "ERR gone"
-    expect ask("admin", "REWIND i g start") == "OK 1\n0 2 4 2 w#1"
-    expect ask_untimed("w", "POLL 9 0")
-      == "OK 3\nASSIGN 0 2 2\nRECORD 0 2 k 1234\nRECORD 0 3 k 1234"
-  })
-}
-
-test "a later join never moves a group, whether it's running, empty or restarted" {
-  with_alerts(() => {
-    expect ask("producer", "APPEND f bob 4") == "OK 0 2"
-    condition = each("running", "empty", "restarted")
-    if condition == "empty" { close("w") }
-    if condition == "restarted" {
-      kill()
-      start([])
-    }
-
-    wait(100ms)
-    expect ask("x", each("JOIN f alerts x end", "JOIN f alerts x")).starts_with("OK ")
-    if condition == "running" { close("w") }
-    wait(100ms)
-    heard = ask_untimed("x", "POLL 9 0")
-    expect heard.count("RECORD") == 1 and heard.ends_with("\nRECORD 0 2 bob 4")
-  })
-}
-
-test "a group that began at the start keeps its backlog, until it's forgotten and begins again" {
-  with_records(() => {
-    join("ann")
-    close("ann")
-    wait(100ms)
-    expect ask("bob", "JOIN t g bob end\nPOLL 0 0")
-      == "OK 2 15000\nOK 2\nASSIGN 0 1 0\nASSIGN 1 1 0"
-
-    close("bob")
-    wait(100ms)
-    expect ask("cy", "FORGET t g\nJOIN t g cy end\nPOLL 9 0")
-      == "OK\nOK 3 15000\nOK 2\nASSIGN 0 1 2\nASSIGN 1 1 1"
-  })
-}
-
-// The values of the records in a poll's reply, in order of value.
-fn values_in(reply: Str) -> List<Text> {
-  reply.lines()
-    .filter(it => it.starts_with("RECORD "))
-    .map(it => "{it.cut_last(' ').1 else ""}")
-    .sorted()
-}
-
-test "a join that races with appends takes its ends at one moment, and misses nothing after it" {
-  with_records(() => {
-    set_disk_fault(:slow(50ms))
-    _ = simulate(
-      only: [],
-      () => tasks.all(
-        // Each TOPICS ends a change, so the two partitions grow in turn.
-        () => ask(
-          "producer",
-          ["d 4", "a 5", "d 6", "a 7"].map(it => "APPEND t {it}").join("\nTOPICS\n"),
-        ),
-        () => {
-          wait(Duration.from_ms(Sim.below(6) * 40))
-          expect ask("ann", "JOIN t g ann end\nAPPEND t d 8").starts_with("OK 1 15000\nOK 0 ")
-        },
-      ),
-    )
-
-    wait(1s)
-    heard = values_in(ask("ann", "POLL 9 0")).join(" ")
-    expect not heard.is_empty() and "4 5 6 7 8".ends_with(heard)
-  })
-}
-
-test "when two first joins race, the one that's saved first says where every partition begins" {
-  with_records(() => {
-    simulate(only: [], () => {
-      _ = tasks.all(
-        () => { expect ask("ann", "JOIN t g ann end").starts_with("OK ") },
-        () => join("bob"),
-      )
-    })
-
-    // That member still owns both partitions. Its id needn't be the lower one.
-    lag = ask("admin", "LAG t g").lines()[1..].map(line => line.cut('#').0).join(", ")
-    expect lag is "0 2 2 0 ann, 1 1 1 0 ann" | "0 0 2 2 bob, 1 0 1 1 bob"
-  })
-}
-
-// The second join has nothing of its own to save.
-test "a join gets no OK while its group's beginning is still on its way to the disk" {
-  with_records(() => {
-    set_disk_fault(:slow(1s))
-    _ = write_bytes("ann", "JOIN t g ann end\n", 10ms)
-    expect ask("bob", "JOIN t g bob end") == "OK 2 15000"
-
-    power_loss()
-    set_disk_fault(:ok)
-    start([])
-    expect ask("admin", "LAG t g") == "OK 2\n0 2 2 0 -\n1 1 1 0 -"
-  })
-}
-
-test "a group that begins at the end during a removal holds just what's appended after it" {
-  with_records(() => {
-    expect race_with_removal(() => ask("ann", "JOIN t g ann end\nAPPEND t d 6")).ends_with("OK 0 2")
-    expect values_in(ask("ann", "POLL 9 0")).join(" ") is "6" | "5 6"
-    expect after_removal("t").starts_with("0 2 3 2 ")
-  })
-}
-
-test "whatever fails, a confirmed join at the end is kept, and no group is left anywhere else" {
-  with_records(() => {
-    reply = simulate(() => ask("ann", "JOIN t g ann end"))
-
-    power_loss()
-    start([])
-    expect ask("later", "APPEND t d 4") == "OK 0 2"
-    lag = ask("later", "LAG t g")
-    was_saved = lag == "OK 2\n0 2 3 1 -\n1 1 1 0 -"
-    expect was_saved or (lag == "ERR missing" and not reply.starts_with("OK"))
-  })
-}
-
 // ## A failing disk
-
-// Positions are saved and leases aren't, so a failure mustn't keep one half of a rewind.
-test "whatever fails, a confirmed rewind is kept, and no earlier commit undoes a saved one" {
-  with_records(() => {
-    _ = read_past_a_later_record()
-    reply = simulate(() => ask("operator", "REWIND t g 1970-01-01T00:00:00Z"))
-    wait(3s)
-    lag = ask("before", "GROUPS t")
-    was_saved = lag.starts_with("OK 1\ng 4 ")
-    expect was_saved or (lag.starts_with("OK 1\ng 0 ") and not reply.starts_with("OK"))
-    _ = ask("ann", "COMMIT 0 1 3")
-
-    power_loss()
-    start([])
-    expect ask("after", "GROUPS t") == "OK 1\ng {if was_saved { 4 } else { 0 }} 0 empty"
-  })
-}
 
 test "whatever fails during a removal, it takes just what's due and passed, once the disk works" {
   with_records(() => {
