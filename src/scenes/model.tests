@@ -4,6 +4,9 @@ import random
 import time
 import server/scenarios { close, move_clock, power_loss, start, wait }
 import ./client { ask }
+import ./setups { with_server }
+
+with scenarios
 
 const partition_count = 3
 const topics: List<Text> = ["t", "u"]
@@ -26,7 +29,7 @@ data Limits { age_ms: Int? = none, bytes: Int? = none }
 // A partition that a member has been assigned.
 data Holding { member: Text, partition: Int, epoch: Int, next: Int, is_revoked: Bool = false }
 
-pub type Model {
+type Model {
   rng: random.Rng,
   logs: Map<(Text, Int), List<Entry>> = Map(),  // By topic and partition.
   starts: Map<(Text, Int), Int> = Map(),        // The logs keep what's removed.
@@ -39,7 +42,7 @@ pub type Model {
   marks: List<Moment> = [],    // Times between appends, to rewind to.
 }
 
-pub fn Model.new(seed: u64) -> Model {
+fn Model.new(seed: u64) -> Model {
   var model = Model { rng: random.new(seed) }
   for topic in topics {
     expect ask("admin", "CREATE {topic} {partition_count}") == "OK"
@@ -58,7 +61,7 @@ fn number(word: Str) -> Int { word.to_int() else panic("{word} isn't a number") 
 
 fn topic_of(group: Str) -> Text { group.cut(' ').0 }
 
-pub fn Model.take_step(edit self) {
+fn Model.take_step(edit self) {
   member = seats.keys()[@rng.below(seats.size)]
   match @rng.below(29) {
     0..=2 => @append()
@@ -298,7 +301,7 @@ fn Model.expect_lag(self, group: Str, reply: Str) {
 }
 
 // Every member does what it's asked. Then each group has to be balanced, and to have read it all.
-pub fn Model.expect_to_settle(edit self) {
+fn Model.expect_to_settle(edit self) {
   for member in seats.keys() { @poll(member, 0) }
   for member in seats.keys() { @poll(member, 0) }
   while @current.find_where(it => it.is_revoked) is some(index) { @commit(index, releases: true) }
@@ -308,4 +311,14 @@ pub fn Model.expect_to_settle(edit self) {
   for holding in @current {
     expect holding.next == @logs[(topic_of(seats[holding.member]), holding.partition)].size
   }
+}
+
+test "over the protocol, any order of requests and power failures agrees with a model" (seed: u64) {
+  set_time_limit(120s)
+  with_server(session_timeout: "1h", () => {
+    var model = Model(seed)
+    for _ in 0..75 { model.take_step() }
+
+    model.expect_to_settle()
+  })
 }

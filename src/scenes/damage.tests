@@ -1,16 +1,11 @@
-// These tests run the real main on a simulated network, disk and clock.
+// Records that have been damaged on disk.
 import random
 import sim
 import server/scenarios { checkpoint, close, main_host, send_sigterm, start, wait }
-import ./scenes/client {
-  Extent, after_removal, ask, ask_all, ask_last, extents, partitions, random_value,
-}
-import ./scenes/model { Model }
-import ./scenes/setups { with_server }
+import ./client { Extent, after_removal, ask, ask_all, ask_last, extents, partitions, random_value }
+import ./setups { with_server }
 
 with scenarios
-
-// ## A failing disk
 
 test "a damaged record that's due is left where it is, and the server goes on" {
   sim.allow_panics(2)  // The store stops each try to read it.
@@ -141,17 +136,5 @@ test "the server doesn't start if the damage is in the block that has the store'
     since = checkpoint()
     damage(first)
     expect since.exit_codes() == [0, 4]
-  })
-}
-
-// ## Everything at once
-
-test "over the protocol, any order of requests and power failures agrees with a model" (seed: u64) {
-  set_time_limit(120s)
-  with_server(session_timeout: "1h", () => {
-    var model = Model(seed)
-    for _ in 0..75 { model.take_step() }
-
-    model.expect_to_settle()
   })
 }
