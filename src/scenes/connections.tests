@@ -1,9 +1,24 @@
 // What any connection can count on, from its first line to a shutdown.
 import server/scenarios { checkpoint, send_sigterm, write_bytes }
-import ./client { ask, ask_last }
+import ./client { ask, ask_last, ask_untimed }
 import ./setups { with_server }
 
 with scenarios
+
+test "README.md's sessions run as they're shown" {
+  with_server(() => {
+    expect ask("first", "CREATE orders 2") == "OK"
+    expect ask("first", "APPEND orders ann bought a hat") == "OK 1 0"
+    expect ask("first", "JOIN orders billing worker") == "OK 1 15000"
+    expect ask_untimed("first", "POLL 100 5000")
+      == "OK 3\nASSIGN 0 1 0\nASSIGN 1 1 0\nRECORD 1 0 ann bought a hat"
+    expect ask("first", "COMMIT 1 1 1") == "OK"
+    expect ask("first", "GROUPS orders") == "OK 1\nbilling 0 1 settled"
+
+    expect ask("second", "JOIN orders alerts worker end") == "OK 2 15000"
+    expect ask("second", "POLL 100 0") == "OK 2\nASSIGN 0 1 0\nASSIGN 1 1 1"
+  })
+}
 
 test "a bad line closes the connection, and the lines after it aren't run" {
   with_server(() => {

@@ -1,5 +1,6 @@
 // Limits on a topic's history, and which records they remove.
 import random
+import time
 import server/scenarios {
   becomes_true, close, kill, main_host, move_clock, power_loss, start, wait,
 }
@@ -92,6 +93,23 @@ test "an old record goes with no request, and times don't go back after that and
     move_clock(-1h)
     start([])
     expect ask("later", "APPEND c k w\nREAD c 0 1 9") == "OK 0 1\nOK 1\nRECORD 0 1 {times[0]} k w"
+  })
+}
+
+test "one append under a clock that's ahead keeps its partition's times ahead until it catches up" {
+  with_server(() => {
+    expect ask("admin", "CREATE t 1") == "OK"
+    move_clock(24h)
+    ahead = append_timed("t", ["k 1"])[0]
+    move_clock(-24h)
+    expect append_timed("t", ["k 2"]) == [ahead]
+    expect ask("admin", "RETAIN t 0 -") == "OK" and after_removal("t") == "0 0 2 4 - -"
+
+    expect ask("admin", "RETAIN t - 0") == "OK" and after_removal("t") == "0 2 2 0 {ahead} -"
+    join("ann")
+    expect ask("admin", "REWIND t g {time.format(Clock.now())}") == "ERR gone"
+    move_clock(24h)
+    expect ask("admin", "REWIND t g {time.format(Clock.now())}") == "OK 1\n0 2 2 0 ann#1"
   })
 }
 

@@ -6,7 +6,9 @@ import ./client {
   Extent, after_removal, append_timed, ask, ask_last, ask_untimed, extents, join, notices,
   poll_during,
 }
-import ./setups { race_with_removal, read_past_a_later_record, with_records, with_server }
+import ./setups {
+  race_with_removal, read_past_a_later_record, with_records, with_server, with_short_timeout,
+}
 
 with scenarios
 
@@ -82,6 +84,17 @@ test "a rewind takes a time as the start of its millisecond, for where it goes a
     expect ask("admin", "REWIND u g {finely(at + 1us)}") == "ERR gone"
     expect ask("w", "COMMIT 0 4 1") == "OK"
     expect ask("admin", "REWIND u g {finely(at + 1ms)}") == "OK 1\n0 1 1 0 w#1"
+  })
+}
+
+test "a rewind makes a release stale but leaves its deadline, so its owner may be evicted" {
+  with_short_timeout(() => {
+    join("bob")
+    expect notices("ann") == "OK 1\nREVOKE 1 1" and ask("ann", "POLL 0 1300") == "OK 0"
+    expect ask("admin", "REWIND t g start").starts_with("OK 2")
+    expect ask("ann", "RELEASE 1 1 0") == "ERR stale"
+    wait(800ms)
+    expect ask_last("ann", "POLL 0 0") == "ERR evicted"
   })
 }
 
