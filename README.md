@@ -1,14 +1,30 @@
 # partlog
 
-A TCP log server. Producers append keyed records to a topic's partitions, and consumers join named groups that share those partitions out. Each group reads the history at its own pace. Operators can see a group's lag, rewind it to a time, and limit a topic's history by age and size.
+partlog is a TCP log server. It lets several services read the same history of events, each at its own pace.
+
+Producers append keyed records to a *topic*. A topic is split into *partitions*, each of which is an ordered log, and all of a key's records go to the same one. A record's *offset* is its number in its partition, counting from 0. Each service reads as a named *group*, whose *members* divide the partitions among themselves. The server saves the group's *position* in each partition, and moves as few partitions as it can when members come or go. Operators can see how far a group lags, rewind it to a time, and limit a topic's history by age and size.
+
+## Running it
+Build the server and start it. It creates the folder `data` for its log, and runs until you press Ctrl-C or send it SIGTERM.
 
     stet build
     tmp/main --listen 127.0.0.1:7000 --data data
 
-`--session-timeout` is how long a member may be silent, not counting the time that its polls wait, and is 15s by default. There's no sign-in or TLS, so listen only where you trust every client.
+The option `--session-timeout` says how long a member may be silent, not counting the time that its polls wait. It's `15s` by default, and may be from `100ms` to `1h`.
+
+**There's no sign-in or TLS, so listen only where you trust every client.** Anyone who can reach the port can append, read, commit, rewind, forget a group and set limits, and so can destroy records that nobody has read.
+
+| Exit code | Meaning |
+|-|-|
+| 0 | The server was asked to stop, and did so cleanly. |
+| 1 | It failed for a reason that isn't listed here, such as a port that's in use. |
+| 2 | An option is missing or invalid, or this build can't keep the folder's data. |
+| 3 | Another server is using the data folder, or the folder's last backup is newer than it is. |
+| 4 | The data is damaged. |
+| 101, 102, 143 | It met a bug outside any request (101), ran out of memory (102), or was stopped in the middle of a write (143). |
 
 ## A first session
-Connect with any line-based client, such as `nc 127.0.0.1 7000`. What you type is marked `>`. Once you've joined, send a line at least every 15 seconds.
+With the server running on an empty folder, connect with any line-based client, such as `nc 127.0.0.1 7000`. Type what follows each `>`. Once you've joined, send a line at least every 15 seconds, or the server closes the connection. The record's time will differ from the one that's shown.
 
     > CREATE orders 2
     OK
@@ -26,6 +42,8 @@ Connect with any line-based client, such as `nc 127.0.0.1 7000`. What you type i
     > GROUPS orders
     OK 1
     billing 0 1 settled
+
+That creates a topic with two partitions, and appends a record with the key `ann`, which gets offset 0 in partition 1. The connection then joins the group `billing` and is assigned both partitions. Each assignment has an *epoch*, here 1, which goes up whenever the partition is assigned again. The member reads the record, and commits offset 1 in partition 1 and epoch 1 to say that it has finished with it. That leaves the group with no lag and one member.
 
 ## The protocol
 A request is one line of UTF-8, with single spaces between its words. Replies come in order, and the server sends nothing unasked. A *listing* is `OK n` and then n lines.
@@ -77,10 +95,10 @@ Commits and releases that you send without waiting share a sync too, and each ge
 
 The server closes the connection after `bad`, `evicted`, `unavailable`, `unsure` and any refused append, so that later appends can't overtake it.
 
-**Limits.** A name is 1 to 64 letters, digits, dots, dashes or underscores. A key is 1 to 1,024 bytes, all above the space character, and a value is up to 512 KiB with no CR or LF. There may be 1,000 topics, each with 256 partitions and 1,000 groups, and a group may have 1,000 members. A reply has at most 10,000 records, and stops after about a megabyte of them. A poll waits 10 seconds at most. An age limit is 0 to 10^12 ms, and a size limit 0 to 10^15 bytes.
+**Sizes and quotas.** A name is 1 to 64 letters, digits, dots, dashes or underscores. A key is 1 to 1,024 bytes, all above the space character, and a value is up to 512 KiB with no CR or LF. There may be 1,000 topics, each with 256 partitions and 1,000 groups, and a group may have 1,000 members. A reply has at most 10,000 records, and stops after about a megabyte of them. A poll waits 10 seconds at most. An age limit is 0 to 10^12 ms, and a size limit 0 to 10^15 bytes.
 
 ## Joining at the end
-A group is created by its first join, and begins with the oldest records that are kept. If it has no use for that history, add `end`:
+A group is created by its first join, and begins with the oldest records that are kept. If it has no use for that history, add `end`. You can try that after the first session, on a second connection:
 
     > JOIN orders alerts worker end
     OK 2 15000
@@ -91,23 +109,59 @@ A group is created by its first join, and begins with the oldest records that ar
 
 A partition's *end* is the offset that its next record will get. The ends are all taken at one moment before the `OK`, and are on disk by then, so the group gets every record that's appended afterward. It holds back no record from before, though `REWIND` can take it into whatever is still kept.
 
-The word does nothing if the group already exists. So leave it in your consumers' settings: one that reconnects goes on from the group's position, and gets what was appended while it was away. To skip an existing group's backlog, stop its members, `FORGET` it and join with `end`.
+The word does nothing if the group already exists, and the reply is the same either way. So leave it in your consumers' settings: one that reconnects goes on from the group's position, and gets what was appended while it was away. To skip an existing group's backlog, stop its members, `FORGET` it and join with `end`.
 
 ## Removing old records
 A record's size is the bytes of its key and value. It's *due* if it's more than `age-ms` old, or if it and the later records of its partition add up to more than `bytes`. The server removes due records, oldest first, once every group of the topic has committed past them. So a group that nobody reads any more holds its records until you `FORGET` it, and a topic with no groups keeps only what its limits allow. An append is never refused for being over a limit.
 
-Removal takes up to two seconds, or longer for a large backlog. It keeps up with appends in every partition, because appends to topics with limits wait in line whenever they get about 8 MB ahead of it, counting a kilobyte extra for each record. Appends to other topics go ahead of that line unless they come in a crowd too, and no other request waits in it. Producers that already keep the server fully busy therefore get less done while records are being removed: about a third to a half as much during a backlog. Removal holds up no request for over a second, except for appends that wait in that line when there are so many producers that they'd wait about that long with no limits. The disk space comes back a little later, and the files may take two or three times the size of what's kept.
+Removal takes up to two seconds, or longer for a large backlog. The disk space comes back a little later, and the files may take two or three times the size of what's kept.
 
 A partition's *start* is the offset of its oldest kept record, or its end if it has none. Offsets never change, and a new group begins at the starts unless it joins at the end. In `PARTITIONS`, `bytes` is the size of what's kept, and `removed-through` is the time of the last record that was removed, or `-`. If the oldest record is due, `holder` is the first group by name whose position is at it, and otherwise it's `-`. A rewind to a time is refused, and changes nothing, unless that time is in a later millisecond than every partition's `removed-through`.
 
-If appends have filled the disk, `RETAIN` and removal still work, and appends resume once the space is back. That relies on a reserve, which the store frees when the disk fills. If another program takes that space too, you have to free some yourself.
+### The line for removal
+Removal keeps up with steady appends in every partition, because appends wait for it. An append to a topic with limits waits in line whenever such appends get about 8 MB ahead of removal. Each record counts as a kilobyte more than its size.
 
-**Restore a damaged record from a backup without delay.** It's never skipped or removed, so it holds up removal in its own partition, which the log names. Small records share a block on disk and are damaged together, even across two partitions, and if that block has the store's own catalog, the server exits with 4 at its next start. Removal goes on everywhere else, and an append that meets the damage gets `ERR unavailable`. But a poll that meets it fails as a whole, so the member gets nothing from its healthy partitions either. And sooner or later the store refuses all appends, even to healthy topics, and a restart doesn't help.
+Appends to other topics go ahead of that line, unless they come in a crowd too. No other kind of request waits in it.
 
+Producers that already keep the server fully busy get less done while records are being removed. During a backlog, they get about a third to a half as much done. When nothing can be removed, they keep at least half of the rate that they'd have with no limits.
+
+Removal holds up no request for over a second, with one exception. That second doesn't cover appends that wait in line, when there are so many producers that they'd wait about that long with no limits. In one trial with 1,000 producers, their appends took up to 1.7 seconds during a backlog and 0.8 with no limits, while an unrelated append took 0.2.
+
+## What to watch out for
+### A full disk
+On a full disk, appends and a new group's first join are refused. `RETAIN` and removal still work, and appends resume once the space is back. That relies on a reserve, which the store frees when the disk fills. If another program takes that space too, you have to free some yourself.
+
+### A damaged record
+**Restore a damaged record from a backup without delay.** Sooner or later the store refuses all appends, even to healthy topics, and a restart doesn't help.
+
+Until then, the damage has these effects:
+- The record is never skipped or removed, so it holds up removal in its own partition. The server's log names that partition, and removal goes on everywhere else.
+- An append that meets the damage gets `ERR unavailable`.
+- A poll that meets it fails as a whole, so the member gets nothing from its healthy partitions either.
+
+Small records share a block on disk, so they're damaged together, even across two partitions. If that block also has the store's own catalog, the server exits with 4 at its next start.
+
+### A journal that's cut short
+The store writes each change to a journal in the data folder before it confirms it. If the server is killed and the journal is then cut short, as by an incomplete copy, the records in the missing part are lost even though they got `OK`. The server starts anyway, with only a line in its log, and gives out their offsets again. After a clean stop, it notices the same cut and exits with 4.
+
+### A clock that's ahead
+A record's time is when the server saved it, rounded down to the millisecond. But times never go back within a partition, so if the clock goes back, a record gets the latest time that its partition has ever had. A rewind may then repeat more than was asked, but never less.
+
+One append under a clock that's ahead therefore keeps its partition's times ahead until the clock catches up. An age limit removes those records late, since it goes by their times. If a size limit removes one first, even a rewind to the present gets `ERR gone` until the clock has caught up.
+
+### A rewind during a handover
+A rewind ends every epoch in the group, but doesn't put off the deadline for a release. A `RELEASE` that arrives just after it gets `ERR stale`, and the owner has to poll and release again in the new epoch. So a rewind just before that deadline can get a punctual owner evicted.
+
+### A first line that looks like HTTP
+If a connection's first line looks like an HTTP request, the server closes the connection with no reply. That keeps web pages from sending it commands. It also catches `APPEND u HTTP/1.1`, which has the key `HTTP/1.1` and no value. That append works as a later line, or with a value.
+
+### Data from an older release
 The first start on data from a release without `RETAIN` reads every record, to add up the sizes. That release can't open the folder afterward, so take a backup first.
 
-## How sure it is
-**Proved of every change to the store,** whichever request or background job makes it (src/state.stet):
+## What's proved, and what's only tested
+A proof covers every input, and a test covers the cases that it tries. `stet prove --thorough` checks the proofs, and `stet test --thorough --scripts` runs the tests.
+
+**These rules are proved of every change to the store,** whichever request or background job makes it (src/state.stet):
 - No saved record is changed, and no topic's number of partitions changes.
 - A record is removed only if it's due under the limits that were saved when the change began, and every group of its topic is past it. A partition's start and end never go back.
 - No group's position is before its partition's start, and a new group's begins at the start or the end.
@@ -116,7 +170,7 @@ The first start on data from a release without `RETAIN` reads every record, to a
 - While a group has members, an epoch never goes back, and each new owner gets a later one. A member that stays loses a partition only after the server has decided to ask for it.
 - A position goes forward only in a group that has members. If it goes back, the partition's epoch ends in the same change.
 
-**Proved of the functions that make these decisions,** for every call that returns. A request that they accept can still fail, as when the disk is full or damaged.
+**These rules are proved of the functions that make each decision,** for every call that returns. A request that they accept can still fail, as when the disk is full or damaged.
 - *Owners.* Two members never both own a partition. Once a group has settled, every partition belongs to a member, and shares differ by at most one.
 - *Joins and departures.* A join adds just that member. A new member is refused only for a missing topic or a quota, and then nothing changes. A departure removes just those who left, and an eviction just those who are late. None of them takes a partition from a member that stays, moves a position or touches another group.
 - *Moves.* At each join, departure or eviction, no balanced plan would move fewer partitions from their current owners. An owner is asked to release only what has to move at that moment. The request stands even if plans change, and its deadline is never put off.
@@ -128,29 +182,35 @@ The first start on data from a release without `RETAIN` reads every record, to a
 
 It's also proved that only these functions call the code that saves a join, commit, release or rewind, and that only the background sweeper calls the code that removes records.
 
-**Checked on every write:** no position is past its partition's end. A commit of what a member's polls returned is proved to pass that check. Each removal also checks that it's about to delete just the records that it chose.
+**One rule is checked on every write instead:** no position is past its partition's end. A commit of what a member's polls returned is proved to pass that check. Each removal also checks that it's about to delete just the records that it chose.
 
-**Where the proofs stop.**
+**The proofs have their limits.**
 - They trust the store, and assume that the data folder began empty and has always kept these rules. Nothing checks that of an existing folder, such as an older release's.
 - They go by the times that records are stamped with, and don't say that those are right.
 - They cover one poll or commit at a time. It's only tested that a connection keeps its place between them, sends the client what a poll returned, and makes and answers each commit in its turn.
 - They don't say that a group ever settles, or that a due record is ever removed.
+- They say that once the appends ahead of it have ended, the first in the line for removal waits only if the sweeper is due to act, and that acting once is enough. It's only tested that the sweeper does act, and that every append that ends is counted.
 - They say that a key always goes to the same partition. It's only tested that the CRC-32 picks it.
 
-**Only tested:** everything else, including:
-- The protocol and its limits, and that each request reaches the right function with the right arguments, such as the word `end`.
-- That confirmed appends, new groups, commits, rewinds and limits survive crashes and power failures.
-- The timeouts, that a departure is noticed, that members who answer at once settle on a slow disk, and that partitions take turns.
-- That removal happens in time, keeps up with appends in every partition and makes room on a full disk.
-- That a backlog holds up no other request for over a second, with up to 500 producers appending to it. Their own appends aren't timed.
-- That appends keep half their rate when nothing can be removed, with 100 topics of 256 partitions and up to 80 groups each.
-- That removal goes on around a damaged record, and that appends still get replies.
-- The lag and `PARTITIONS` reports, and that older data gets its sizes.
+**Everything else is only tested.** The tests check that:
+- The protocol and its sizes and quotas are as described, and each request reaches the right function with the right arguments, such as the word `end`.
+- Confirmed appends, new groups, commits, rewinds and limits survive crashes and power failures.
+- The timeouts are kept, a departure is noticed, members who answer at once settle on a slow disk, and partitions take turns.
+- Removal happens in time, keeps up with appends in every partition and makes room on a full disk.
+- A backlog holds up no other request for over a second, with up to 500 producers appending to it. Their own appends aren't timed.
+- Appends keep half their rate when nothing can be removed, with 100 topics of 256 partitions and up to 80 groups each.
+- Removal goes on around a damaged record, and appends still get replies.
+- The lag and `PARTITIONS` reports are right, and older data gets its sizes.
+- The server exits with each of the codes 0 to 4 when it should.
 
-Two models check the rules over random steps, one of them through the protocol. The scripts in test/ run the built server at full size and under load, and slow/ has one that's too long for the gate. No test covers the reserve that lets commits and rewinds through when the disk is nearly full.
+No test covers the other exit codes, a journal that's cut short, or the reserve that lets commits and rewinds through when the disk is nearly full.
 
 ## Where things are
-- **topics** has the log, with its parts **sizes** and **removal**, and **groups** has each group's positions and roster. Both are in the one store, **state**, which has the rules for every change.
+The program's modules are in src/:
+- **topics** has the log, with its parts **sizes** and **removal**, and **groups** has each group's positions and roster. Both are in the one store, **state**, which has the rules for every change. **changes** survives a change that the store stops.
 - **balance** plans who should own what, **fewest_moves** proves that plan the shortest, and **roster** hands partitions over.
 - **consumer** works out what a member is due, **retention** says which records are due, and **lag** and **history** make the operators' reports.
-- **talk**, **protocol** and **member** serve a connection, and in the background **coordinator** removes members and **sweeper** removes records. **ledger** keeps appends in step with the sweeper.
+- **talk** serves a connection. **protocol** parses its requests, **batch** gathers those that can share a sync, and **producer**, **member** and **rewind** carry out the longer ones.
+- In the background, **coordinator** removes members and **sweeper** removes records. **ledger** keeps appends in step with the sweeper.
+
+A module's own tests are beside it. The tests in src/scenes/ run the whole server on a simulated network, disk and clock, with a file for each subject. Two models check the rules over random steps: src/state.tests calls the state directly, and src/scenes/model.tests goes through the protocol. The scripts in test/ run the built server, to check how it starts and how it does at full size and under load. slow/ has one more, which takes too long to run with the rest.
