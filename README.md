@@ -61,7 +61,7 @@ A request is one line of UTF-8, with single spaces between its words. Replies co
 | `RELEASE partition epoch offset` | The same, and it gives up the partition. |
 | `GROUPS topic` | A listing of `group lag members status`. The status is `empty`, `rebalancing` or `settled`. |
 | `LAG topic group` | A listing of `partition position end lag owner`. The owner is `name#member-id`, or `-`. |
-| `REWIND topic group time` | Moves the group back to its first records from that RFC 3339 time on, and replies as `LAG` does. Any time counts as the start of its millisecond. |
+| `REWIND topic group time` | Moves the group back to its first records from that RFC 3339 time on, and replies as `LAG` does. A position that's before those stays where it is. Any time counts as the start of its millisecond. |
 | `REWIND topic group start` | The same, to each partition's start. |
 | `FORGET topic group` | `OK`. It deletes the positions of a group that has no members. |
 | `RETAIN topic age-ms bytes` | `OK`, once the limits are on disk. Each is a whole number, or `-` for none. |
@@ -74,7 +74,7 @@ A request is one line of UTF-8, with single spaces between its words. Replies co
 | `RECORD partition offset time key value` | Handles it, and commits when it likes. |
 | `REVOKE partition epoch` | Finishes with what it was sent from that partition, and sends `RELEASE`. |
 
-A member is dropped if it's silent for the session timeout, and `POLL 0 0` will do as a heartbeat. The time that a poll waits doesn't count as silence, which starts with the poll's reply. So a member that hangs in a poll can keep its partitions for the rest of that wait, up to 10 seconds, and then the session timeout. A request to release ends the wait at once. A member is also evicted if it hasn't released a partition two session timeouts after the server decided to move it. The next owner starts from the last commit, so a record may be handled twice.
+A member is dropped if it's silent for the session timeout, and `POLL 0 0` will do as a heartbeat. The time that a poll waits doesn't count as silence, which starts with the poll's reply. So a member that hangs in a poll can keep its partitions for the rest of that wait, up to 10 seconds, and then the session timeout. A request to release ends the wait at once. A member is also evicted if it hasn't released a partition two session timeouts after the server decided to move it. Neither a later join nor a slow disk gives it more time. The next owner starts from the last commit, so a record may be handled twice.
 
 Read a poll's reply to its end before you handle its records. The server reads nothing that you send until a reply is out, and drops a member that leaves a large one stuck for the session timeout, even if it's sending heartbeats or commits. If you'd rather handle records as you read them, ask for no more than you can finish in that time.
 
