@@ -189,7 +189,7 @@ It's also proved that only these functions call the code that saves a join, comm
 - They go by the times that records are stamped with, and don't say that those are right.
 - They cover one poll or commit at a time. It's only tested that a connection keeps its place between them, sends the client what a poll returned, and makes and answers each commit in its turn.
 - They don't say that a group ever settles, or that a due record is ever removed.
-- They say that once the appends ahead of it have ended, the first in the line for removal waits only if the sweeper is due to act, and that acting once is enough. It's only tested that the sweeper does act, and that every append that ends is counted.
+- They cover two steps of why the line for removal can't stall: the first append in it waits only while the sweeper is due to take on more work, and it may go as soon as the sweeper has. It's only tested that the sweeper does so, and that every append that ends is counted.
 - They say that a key always goes to the same partition. It's only tested that the CRC-32 picks it.
 
 **Everything else is only tested.** The tests check that:
@@ -201,9 +201,9 @@ It's also proved that only these functions call the code that saves a join, comm
 - Appends keep half their rate when nothing can be removed, with 100 topics of 256 partitions and up to 80 groups each.
 - Removal goes on around a damaged record, and appends still get replies.
 - The lag and `PARTITIONS` reports are right, and older data gets its sizes.
-- The server exits with each of the codes 0 to 4 when it should.
+- The server exits with the right code after a clean stop, and for a port or folder that's in use, an invalid option or damage to the store's catalog.
 
-No test covers the other exit codes, a journal that's cut short, or the reserve that lets commits and rewinds through when the disk is nearly full.
+No test covers the other reasons to exit, a journal that's cut short, or the reserve that lets commits and rewinds through when the disk is nearly full.
 
 ## Where things are
 The program's modules are in src/:
